@@ -1,0 +1,21 @@
+# Notes
+
+## Open questions about the spec
+- **Who declares the port limits?** The spec doesn't say, and gives no numbers. The package declares
+  them: 65,536 inputs and 65,536 outputs, numbered from 0. A table isn't told the size of its own
+  matrix, so a router with fewer ports has to check its own numbers.
+- **Does a table grow?** "A table with a free slot" suggests that one can fill up. It never grows by
+  itself, since that would stall the audio. A full table refuses a new crosspoint.
+- **What happens to a gain that 16 bits can't hold?** One that rounds to zero turns the crosspoint
+  off. A NaN, or one that rounds to infinity, is refused.
+
+## Rules that must always hold
+1. Audio never goes to the wrong port: a packed pair unpacks to exactly the input and output that it
+   was made from.
+2. While the table has a free slot, I can always add a crosspoint: in a table of 2^k slots, the
+   first 2^k probes visit every slot exactly once.
+3. A crosspoint reads as the gain that I last gave it, and changing one never changes another.
+4. Setting a gain to zero removes its entry, and a crosspoint with no entry reads as zero.
+5. Reading a gain never allocates, frees, panics or hangs, so it's safe in the audio callback.
+6. My console shows every live crosspoint of an output, once each, and nothing else.
+7. A NaN or an infinity never reaches the mix, and a change that's refused changes nothing.
