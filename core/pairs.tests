@@ -1,0 +1,17 @@
+test pack {
+  0, 0           => 0
+  1, 0           => 1
+  0, 1           => 0x0001_0000
+  0x1234, 0xabcd => 0xabcd_1234
+  65_535, 65_535 => 0xffff_ffff
+}
+
+test "a pair unpacks to the ports that it was made from" (input: Input, output: Output) {
+  expect unpack(pack(input, output)) == (input, output)
+}
+
+test "a port's type holds just the numbers below its limit" {
+  expect Input.of(input_limit - 1) is not none and Output.of(output_limit - 1) is not none
+  expect Input.of(input_limit) is none and Output.of(output_limit) is none
+  expect Input.of(-1) is none and Output.of(-1) is none
+}
