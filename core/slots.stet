@@ -1,0 +1,82 @@
+// An open-addressed hash table from 32-bit keys to gains, with a fixed number of slots.
+//
+// It's kept in Robin Hood order: in a run of taken slots, the entries lie in the order of their
+// home slots. So a search can give up at the first entry that's closer to home than its own key
+// would be, which keeps it short even when no slot is free.
+
+import half { F16 }
+import ./gains { off }
+import ./probing { Secret, SlotCount, home_slot, probe, steps_to }
+
+// A slot is free when its gain is `off`, and then its key means nothing. Keys and gains are kept
+// apart so that a slot takes six bytes, with no padding.
+pub type Slots {
+  secret: Secret,
+  pub readonly count: SlotCount,
+  pub readonly taken: Size,
+  keys: List<u32>,
+  gains: List<F16>,
+} where keys.size == count and gains.size == count
+
+// The slot that has a key, or else the slot that the key would be put in.
+type Search = found(Size) | absent(Size)
+
+pub fn Slots.new(count: SlotCount, secret: Secret) -> Slots {
+  Slots {
+    secret,
+    count,
+    taken: 0,
+    keys: List.filled(count, u32(0)),
+    gains: List.filled(count, off),
+  }
+}
+
+// Returns `off` if the key has no entry.
+pub fn Slots.get(self, key: u32) -> F16 {
+  if @search(key) is :found(slot) { @gains[slot] } else { off }
+}
+
+// Returns false, and changes nothing, if the key is new and no slot is free.
+pub fn Slots.put(edit self, key: u32, gain: F16) -> Bool {
+  require gain != off
+
+  match @search(key) {
+    :found(slot) => @gains[slot] = gain
+    :absent(_) if @taken == @count => return false
+    :absent(slot) => @insert_at(slot, key, gain)
+  }
+
+  true
+}
+
+fn Slots.search(self, key: u32) -> Search {
+  home = home_slot(@secret, key, @count)
+  for step in 0..@count {
+    slot = probe(home, step, @count)
+    if @gains[slot] == off { return :absent(slot) }
+    if @keys[slot] == key { return :found(slot) }
+    if step > 0 and @displacement(slot) < step { return :absent(slot) }
+  }
+
+  :absent(home)
+}
+
+// Returns how many steps a slot's entry is from its home.
+fn Slots.displacement(self, slot: Size) -> Size {
+  require slot < @count
+
+  steps_to(slot, home_slot(@secret, @keys[slot], @count), @count)
+}
+
+// Puts an entry in `start`, and moves each entry from there to the next free slot along by one.
+fn Slots.insert_at(edit self, start: Size, key: u32, gain: F16) {
+  var carried_key = key, carried_gain = gain
+  for step in 0..@count {
+    slot = probe(start, step, @count)
+    swap(edit @keys[slot], edit carried_key)
+    swap(edit @gains[slot], edit carried_gain)
+    if carried_gain == off { break }
+  }
+
+  @taken += 1
+}

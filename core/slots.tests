@@ -1,0 +1,37 @@
+const unity = F16.from_bits(0x3c00)
+const secret: Secret = [7; 16]
+
+// Returns keys that all have the same home slot, as only someone who knew the secret could.
+fn colliding_keys(home: Size, slot_count: SlotCount, wanted: Size) -> List<u32> {
+  var keys = List<u32>(), key: u32 = 0
+  while keys.size < wanted {
+    if home_slot(secret, key, slot_count) == home { keys.push(key) }
+    key += 1
+  }
+
+  keys
+}
+
+fn numbered_gain(number: Int) -> F16 { F16.from_f32(F32(number + 1)) }
+
+test "keys with one home fill every slot, and only then is one refused" {
+  count = 1 << each(0..=5)
+  for home in 0..count {
+    keys = colliding_keys(home, count, count + 1)
+    var slots = Slots(count, secret)
+    for number, key in keys {
+      expect slots.put(key, numbered_gain(number)) == (number < count)
+    }
+
+    for number in 0..count { expect slots.get(keys[number]) == numbered_gain(number) }
+    expect slots.get(keys[count]) == off and slots.taken == count
+  }
+}
+
+test "a new key goes ahead of one whose home is later" {
+  early = colliding_keys(3, 4, 2)
+  late = colliding_keys(0, 4, 1)
+  var slots = Slots(4, secret)
+  for key in [early[0], late[0], early[1]] { expect slots.put(key, unity) }
+  expect [slots.keys[3], slots.keys[0], slots.keys[1]] == [early[0], early[1], late[0]]
+}
