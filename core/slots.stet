@@ -49,6 +49,10 @@ pub fn Slots.put(edit self, key: u32, gain: F16) -> Bool {
   true
 }
 
+pub fn Slots.remove(edit self, key: u32) {
+  if @search(key) is :found(slot) { @remove_at(slot) }
+}
+
 fn Slots.search(self, key: u32) -> Search {
   home = home_slot(@secret, key, @count)
   for step in 0..@count {
@@ -79,4 +83,20 @@ fn Slots.insert_at(edit self, start: Size, key: u32, gain: F16) {
   }
 
   @taken += 1
+}
+
+// Frees a slot, and moves the entries after it back towards their homes. Otherwise a search for one
+// of those would stop at the gap.
+fn Slots.remove_at(edit self, slot: Size) {
+  var gap = slot
+  loop {
+    @gains[gap] = off
+    next = probe(gap, 1, @count)
+    if @gains[next] == off or @displacement(next) == 0 { break }
+    @keys[gap] = @keys[next]
+    @gains[gap] = @gains[next]
+    gap = next
+  }
+
+  @taken -= 1
 }

@@ -35,3 +35,31 @@ test "a new key goes ahead of one whose home is later" {
   for key in [early[0], late[0], early[1]] { expect slots.put(key, unity) }
   expect [slots.keys[3], slots.keys[0], slots.keys[1]] == [early[0], early[1], late[0]]
 }
+
+test "removing any one of a full table's colliding keys leaves the rest, and makes room" {
+  count = 1 << each(0..=4)
+  for home in 0..count {
+    keys = colliding_keys(home, count, count + 1)
+    for removed in 0..count {
+      var slots = Slots(count, secret)
+      for number in 0..count { expect slots.put(keys[number], numbered_gain(number)) }
+      slots.remove(keys[removed])
+      expect slots.put(keys[count], numbered_gain(count))
+      for number, key in keys {
+        expect slots.get(key) == if number == removed { off } else { numbered_gain(number) }
+      }
+    }
+  }
+}
+
+test "a long turnover leaves nothing behind that would slow a search" {
+  var slots = Slots(64, secret)
+  for key in 0..2000 {
+    if key >= 64 { slots.remove(u32(key - 64)) }
+    expect slots.put(u32(key), unity)
+  }
+
+  var fresh = Slots(64, secret)
+  for key in 2000 - 64..2000 { expect fresh.put(u32(key), unity) }
+  for slot in 0..64 { expect slots.displacement(slot) == fresh.displacement(slot) }
+}
