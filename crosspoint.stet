@@ -1,8 +1,14 @@
 // The gains at the crosspoints of a large audio matrix, in which almost every crosspoint is off.
+//
+// Only the nonzero gains are kept, as 16-bit floats, in a hash table of a fixed size. Setting,
+// clearing and reading a gain never touch the heap.
 
 pub module
 
+import ./core/gains
 import ./core/pairs
+import ./core/probing
+import ./core/slots { Slots }
 
 // Ports are numbered from 0 to 65,535. `Input.of(n)` and `Output.of(n)` check a number's range.
 pub type Input = pairs.Input
@@ -10,3 +16,67 @@ pub type Output = pairs.Output
 
 pub const input_limit = pairs.input_limit
 pub const output_limit = pairs.output_limit
+
+// A power of two, up to 2^32. A slot takes six bytes, and holds one live crosspoint.
+pub type SlotCount = probing.SlotCount
+
+// Why a change was refused.
+// - `full`: the crosspoint was off, and no slot is free.
+// - `invalid_gain`: the gain is a NaN, or would round to infinity, as any from 65,520 up would.
+pub type Refusal = full | invalid_gain
+
+Refusal is Shown {
+  fn text(self) -> Text {
+    match self {
+      :full => "the gain table has no free slot"
+      :invalid_gain => "the gain isn't a number that fits in a 16-bit float"
+    }
+  }
+}
+
+pub type GainTable { slots: Slots }
+
+// Returns a table in which every crosspoint is off. The secret is the key of its hash, so get it
+// from `Random.bytes(16)`. Anyone who knew it could choose crosspoints that make lookups slow.
+pub fn GainTable.new(slot_count: SlotCount, secret: [u8]) -> GainTable {
+  require secret.size == 16
+
+  var key = [u8(0); 16]
+  key[..].copy_from(secret)
+  GainTable { slots: Slots(slot_count, key) }
+}
+
+pub fn GainTable.slot_count(self) -> SlotCount { @slots.count }
+
+// Returns the number of crosspoints whose gain isn't zero.
+pub fn GainTable.live_count(self) -> Size { @slots.taken }
+
+// Returns a crosspoint's gain, which is zero if it's off.
+pub fn GainTable.gain(self, input: Input, output: Output) -> F32 {
+  claim never allocates
+  claim never frees
+
+  @slots.get(pairs.pack(input, output)).to_f32()
+}
+
+// Sets a crosspoint's gain to the nearest 16-bit float. If that's zero, it clears the crosspoint.
+// A gain is a linear factor, and a negative one inverts the polarity.
+pub fn GainTable.set(edit self, input: Input, output: Output, gain: F32) fails Refusal {
+  claim never allocates
+  claim never frees
+
+  rounded = gains.round(gain) else fail :invalid_gain
+  if rounded == gains.off {
+    @clear(input, output)
+  } else if not @slots.put(pairs.pack(input, output), rounded) {
+    fail :full
+  }
+}
+
+// Turns a crosspoint off, and frees its slot if it had one.
+pub fn GainTable.clear(edit self, input: Input, output: Output) {
+  claim never allocates
+  claim never frees
+
+  @slots.remove(pairs.pack(input, output))
+}

@@ -1,0 +1,111 @@
+import half { F16 }
+import random
+
+const secret = [u8(7); 16]
+
+test "a crosspoint reads as its last gain, and any other as zero" {
+  var matrix = GainTable(8, secret)
+  matrix.set(3, 9, 1.0)
+  matrix.set(3, 9, -0.5)
+  expect matrix.gain(3, 9) == -0.5 and matrix.gain(9, 3) == 0.0 and matrix.live_count() == 1
+}
+
+test "the lowest and highest ports are ordinary ones" {
+  var matrix = GainTable(8, secret)
+  expect matrix.gain(0, 0) == 0.0 and matrix.gain(65_535, 65_535) == 0.0
+  matrix.set(0, 0, 1.0)
+  matrix.set(65_535, 0, 2.0)
+  matrix.set(0, 65_535, 3.0)
+  matrix.set(65_535, 65_535, 4.0)
+  expect matrix.gain(0, 0) == 1.0 and matrix.gain(65_535, 0) == 2.0
+  expect matrix.gain(0, 65_535) == 3.0 and matrix.gain(65_535, 65_535) == 4.0
+}
+
+test "a gain that is zero, or rounds to it, frees its slot" {
+  var matrix = GainTable(1, secret)
+  matrix.set(1, 2, 0.5)
+  matrix.set(1, 2, each(F32(0), -F32(0), F32(1e-9), F32(-1e-9)))
+  expect matrix.live_count() == 0 and matrix.gain(1, 2).bits() == 0
+  expect matrix.set(3, 4, 1.0) succeeds
+}
+
+test "a full table refuses only a new crosspoint" {
+  var matrix = GainTable(1, secret)
+  matrix.set(1, 2, 0.5)
+  expect matrix.set(3, 4, 1.0) fails :full
+  expect matrix.set(3, 4, 0.0) succeeds
+  expect matrix.set(1, 2, 0.25) succeeds
+  expect matrix.gain(1, 2) == 0.25 and matrix.gain(3, 4) == 0.0 and matrix.live_count() == 1
+}
+
+test "an invalid gain is refused, and the old one stays" {
+  var matrix = GainTable(8, secret)
+  matrix.set(1, 2, 0.5)
+  expect matrix.set(1, 2, each(F32.nan(), F32.infinity(), F32(-65_520))) fails :invalid_gain
+  expect matrix.gain(1, 2) == 0.5
+}
+
+// The plain version: a gain for every crosspoint of a small matrix.
+const side = 8
+
+type Grid { gains: [[F32; side]; side] = [[0.0; side]; side], slot_count: Int }
+
+fn Grid.live_count(self) -> Int { @gains.sum(row => row.count(gain => gain != 0.0)) }
+
+fn Grid.set(edit self, input: Port, output: Port, gain: F32) -> Refusal? {
+  if gain.is_nan() or gain.abs() >= 65_520.0 { return :invalid_gain }
+  rounded = F16.from_f32(gain).to_f32()
+  is_new = rounded != 0.0 and @gains[output][input] == 0.0
+  if is_new and @live_count() == @slot_count { return :full }
+  @gains[output][input] = rounded
+  none
+}
+
+type Port = Int where 0 <= it < side
+type Step = set(Port, Port, F32) | clear(Port, Port)
+
+fn take_step(edit matrix: GainTable, edit grid: Grid, step: Step) {
+  match step {
+    :set(input, output, gain) => {
+      var refusal: Refusal? = none
+      matrix.set(Input(input), Output(output), gain) catch reason { refusal = reason }
+      expect refusal == grid.set(input, output, gain)
+    }
+    :clear(input, output) => {
+      matrix.clear(Input(input), Output(output))
+      grid.gains[output][input] = 0.0
+    }
+  }
+
+  expect matrix.live_count() == grid.live_count() and matrix.slot_count() == grid.slot_count
+  for output, row in grid.gains {
+    for input, gain in row { expect matrix.gain(Input(input), Output(output)) == gain }
+  }
+}
+
+type SizeBits = Int where 0 <= it <= 6
+
+test "it agrees with a full grid" (bits: SizeBits, key: [u8; 16], steps: List<Step>) {
+  var matrix = GainTable(1 << bits, key), grid = Grid { slot_count: 1 << bits }
+  for step in steps { take_step(edit matrix, edit grid, step) }
+}
+
+// Generated lists are too short to fill the larger tables.
+test "it agrees with a full grid as it fills up and drains again" {
+  bits = each(0..=6)
+  var rng = random.new(bits)
+  var matrix = GainTable(1 << bits, rng.bytes(16)), grid = Grid { slot_count: 1 << bits }
+  for share_of_sets in [1.0, 0.8, 0.1, 0.6, 0.0] {
+    for _ in 0..300 {
+      (input, output) = (rng.below(side), rng.below(side))
+      gain = F32(rng.normal())
+      step: Step = if rng.chance(share_of_sets) {
+        :set(input, output, gain)
+      } else {
+        :clear(input, output)
+      }
+
+      take_step(edit matrix, edit grid, step)
+    }
+  }
+}
