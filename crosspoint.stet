@@ -8,7 +8,7 @@ pub module
 import ./core/gains
 import ./core/pairs
 import ./core/probing
-import ./core/slots { Slots }
+import ./core/slots { Entry, Slots }
 
 // Ports are numbered from 0 to 65,535. `Input.of(n)` and `Output.of(n)` check a number's range.
 pub type Input = pairs.Input
@@ -33,6 +33,8 @@ Refusal is Shown {
     }
   }
 }
+
+pub data Crosspoint { input: Input, output: Output, gain: F32 }
 
 pub type GainTable { slots: Slots }
 
@@ -79,4 +81,17 @@ pub fn GainTable.clear(edit self, input: Input, output: Output) {
   claim never frees
 
   @slots.remove(pairs.pack(input, output))
+}
+
+// Returns an output's live crosspoints, in order of input. This looks at every slot, and allocates,
+// so keep it out of the audio callback.
+pub fn GainTable.live_crosspoints(self, output: Output) -> List<Crosspoint> {
+  var live = @slots.entries_where(key => pairs.unpack(key).1 == output).map(crosspoint_of)
+  live.sort_by(crosspoint => u16(crosspoint.input))
+  live
+}
+
+fn crosspoint_of(entry: Entry) -> Crosspoint {
+  (input, output) = pairs.unpack(entry.key)
+  Crosspoint { input, output, gain: entry.gain.to_f32() }
 }

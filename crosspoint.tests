@@ -45,6 +45,20 @@ test "an invalid gain is refused, and the old one stays" {
   expect matrix.gain(1, 2) == 0.5
 }
 
+test "an output's list has just its live crosspoints, in order of input" {
+  var matrix = GainTable(8, secret)
+  matrix.set(65_535, 0, 1.0)
+  matrix.set(7, 0, 1.0)
+  matrix.set(0, 0, -0.5)
+  matrix.set(0, 7, 1.0)
+  matrix.clear(7, 0)
+  expect matrix.live_crosspoints(0) == [
+    Crosspoint { input: 0, output: 0, gain: -0.5 },
+    Crosspoint { input: 65_535, output: 0, gain: 1.0 },
+  ]
+  expect matrix.live_crosspoints(65_535).is_empty()
+}
+
 // The plain version: a gain for every crosspoint of a small matrix.
 const side = 8
 
@@ -59,6 +73,17 @@ fn Grid.set(edit self, input: Port, output: Port, gain: F32) -> Refusal? {
   if is_new and @live_count() == @slot_count { return :full }
   @gains[output][input] = rounded
   none
+}
+
+fn Grid.live_crosspoints(self, output: Port) -> List<Crosspoint> {
+  var live = List<Crosspoint>()
+  for input, gain in @gains[output] {
+    if gain != 0.0 {
+      live.push(Crosspoint { input: Input(input), output: Output(output), gain })
+    }
+  }
+
+  live
 }
 
 type Port = Int where 0 <= it < side
@@ -80,6 +105,7 @@ fn take_step(edit matrix: GainTable, edit grid: Grid, step: Step) {
   expect matrix.live_count() == grid.live_count() and matrix.slot_count() == grid.slot_count
   for output, row in grid.gains {
     for input, gain in row { expect matrix.gain(Input(input), Output(output)) == gain }
+    expect matrix.live_crosspoints(Output(output)) == grid.live_crosspoints(output)
   }
 }
 

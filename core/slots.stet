@@ -18,6 +18,8 @@ pub type Slots {
   gains: List<F16>,
 } where keys.size == count and gains.size == count
 
+pub data Entry { key: u32, gain: F16 }
+
 // The slot that has a key, or else the slot that the key would be put in.
 type Search = found(Size) | absent(Size)
 
@@ -51,6 +53,16 @@ pub fn Slots.put(edit self, key: u32, gain: F16) -> Bool {
 
 pub fn Slots.remove(edit self, key: u32) {
   if @search(key) is :found(slot) { @remove_at(slot) }
+}
+
+// Returns the entries whose keys pass a test, in no particular order.
+pub fn Slots.entries_where(self, is_wanted: pure fn(u32) -> Bool) -> List<Entry> {
+  var entries = List<Entry>()
+  for slot, key in @keys {
+    if is_wanted(key) and @gains[slot] != off { entries.push(Entry { key, gain: @gains[slot] }) }
+  }
+
+  entries
 }
 
 fn Slots.search(self, key: u32) -> Search {
