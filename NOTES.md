@@ -5,7 +5,8 @@
   them: 65,536 inputs and 65,536 outputs, numbered from 0. A table isn't told the size of its own
   matrix, so a router with fewer ports has to check its own numbers.
 - **Does a table grow?** "A table with a free slot" suggests that one can fill up. It never grows by
-  itself, since that would stall the audio. A full table refuses a new crosspoint.
+  itself, since that would stall the audio. A full table refuses a new crosspoint, and the caller
+  can ask for a resized copy.
 - **What happens to a gain that 16 bits can't hold?** One that rounds to zero turns the crosspoint
   off. A NaN, or one that rounds to infinity, is refused.
 

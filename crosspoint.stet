@@ -20,8 +20,19 @@ pub const output_limit = pairs.output_limit
 // A power of two, up to 2^32. A slot takes six bytes, and holds one live crosspoint.
 pub type SlotCount = probing.SlotCount
 
+// Returns a size at which a table with this many live crosspoints is at most half full, or else the
+// largest size. A table works until its last slot is taken, but slows down as it gets close.
+pub fn slots_for(live_count: Size) -> SlotCount {
+  claim result >= min(2 * live_count, probing.max_slots)
+  claim result == 1 or result < 4 * live_count
+
+  var slot_count: SlotCount = 1
+  while slot_count < min(2 * live_count, probing.max_slots) { slot_count *= 2 }
+  slot_count
+}
+
 // Why a change was refused.
-// - `full`: the crosspoint was off, and no slot is free.
+// - `full`: there would be more live crosspoints than slots.
 // - `invalid_gain`: the gain is a NaN, or would round to infinity, as any from 65,520 up would.
 pub type Refusal = full | invalid_gain
 
@@ -89,6 +100,12 @@ pub fn GainTable.live_crosspoints(self, output: Output) -> List<Crosspoint> {
   var live = @slots.entries_where(key => pairs.unpack(key).1 == output).map(crosspoint_of)
   live.sort_by(crosspoint => u16(crosspoint.input))
   live
+}
+
+// Returns a table with the same gains and secret, and another number of slots. This allocates, so
+// keep it out of the audio callback.
+pub fn GainTable.resized(self, slot_count: SlotCount) -> GainTable fails Refusal {
+  GainTable { slots: @slots.resized(slot_count) else fail :full }
 }
 
 fn crosspoint_of(entry: Entry) -> Crosspoint {

@@ -59,6 +59,25 @@ test "an output's list has just its live crosspoints, in order of input" {
   expect matrix.live_crosspoints(65_535).is_empty()
 }
 
+test slots_for {
+  0             => 1
+  1             => 2
+  4096          => 8192
+  4097          => 16_384
+  2_147_483_648 => 4_294_967_296
+  4_294_967_296 => 4_294_967_296
+}
+
+test "a table can be resized to any size that holds its crosspoints" {
+  var matrix = GainTable(2, secret)
+  matrix.set(1, 2, 0.5)
+  matrix.set(3, 4, 0.25)
+  expect matrix.resized(1) fails :full
+  matrix = matrix.resized(4)
+  matrix.set(5, 6, 1.0)
+  expect matrix.gain(1, 2) == 0.5 and matrix.gain(3, 4) == 0.25 and matrix.gain(5, 6) == 1.0
+}
+
 // The plain version: a gain for every crosspoint of a small matrix.
 const side = 8
 
@@ -87,7 +106,8 @@ fn Grid.live_crosspoints(self, output: Port) -> List<Crosspoint> {
 }
 
 type Port = Int where 0 <= it < side
-type Step = set(Port, Port, F32) | clear(Port, Port)
+type SizeBits = Int where 0 <= it <= 6
+type Step = set(Port, Port, F32) | clear(Port, Port) | resize(SizeBits)
 
 fn take_step(edit matrix: GainTable, edit grid: Grid, step: Step) {
   match step {
@@ -100,6 +120,12 @@ fn take_step(edit matrix: GainTable, edit grid: Grid, step: Step) {
       matrix.clear(Input(input), Output(output))
       grid.gains[output][input] = 0.0
     }
+    :resize(bits) => if grid.live_count() > 1 << bits {
+      expect matrix.resized(1 << bits) fails :full
+    } else {
+      matrix = matrix.resized(1 << bits)
+      grid.slot_count = 1 << bits
+    }
   }
 
   expect matrix.live_count() == grid.live_count() and matrix.slot_count() == grid.slot_count
@@ -108,8 +134,6 @@ fn take_step(edit matrix: GainTable, edit grid: Grid, step: Step) {
     expect matrix.live_crosspoints(Output(output)) == grid.live_crosspoints(output)
   }
 }
-
-type SizeBits = Int where 0 <= it <= 6
 
 test "it agrees with a full grid" (bits: SizeBits, key: [u8; 16], steps: List<Step>) {
   var matrix = GainTable(1 << bits, key), grid = Grid { slot_count: 1 << bits }

@@ -65,6 +65,16 @@ pub fn Slots.entries_where(self, is_wanted: pure fn(u32) -> Bool) -> List<Entry>
   entries
 }
 
+// Returns the same entries in another number of slots, or none if they don't fit.
+pub fn Slots.resized(self, count: SlotCount) -> Slots? {
+  var resized = Slots(count, @secret)
+  for slot, gain in @gains {
+    if gain != off and not resized.put(@keys[slot], gain) { return none }
+  }
+
+  resized
+}
+
 fn Slots.search(self, key: u32) -> Search {
   home = home_slot(@secret, key, @count)
   for step in 0..@count {
