@@ -65,7 +65,7 @@ pub fn GainTable.slot_count(self) -> SlotCount { @slots.count }
 pub fn GainTable.live_count(self) -> Size { @slots.taken }
 
 // Returns a crosspoint's gain, which is zero if it's off.
-pub fn GainTable.gain(self, input: Input, output: Output) -> F32 {
+pub simd fn GainTable.gain(self, input: Input, output: Output) -> F32 {
   claim never allocates
   claim never frees
 

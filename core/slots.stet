@@ -8,6 +8,9 @@ import half { F16 }
 import ./gains { off }
 import ./probing { Secret, SlotCount, home_slot, probe, steps_to }
 
+// How many slots a lookup compares at once. Their keys fill one 32-byte vector.
+const window = 8
+
 // A slot is free when its gain is `off`, and then its key means nothing. Keys and gains are kept
 // apart so that a slot takes six bytes, with no padding.
 pub type Slots {
@@ -34,7 +37,31 @@ pub fn Slots.new(count: SlotCount, secret: Secret) -> Slots {
 }
 
 // Returns `off` if the key has no entry.
-pub fn Slots.get(self, key: u32) -> F16 {
+//
+// It compares a window of slots at once, and the first window nearly always settles it. It doesn't
+// branch on whether the key was there, since the processor couldn't predict that.
+pub inline fn Slots.get(self, key: u32) -> F16 {
+  home = home_slot(@secret, key, @count)
+  var start = home
+  while start + window <= @count {
+    var matches: u32 = 0, free: u32 = 0
+    for lane in 0..window {
+      matches |= if @keys[start + lane] == key { u32(1) << lane } else { 0 }
+    }
+
+    for lane in 0..window {
+      free |= if @gains[start + lane] == off { u32(1) << lane } else { 0 }
+    }
+
+    stops = matches | free
+    if stops != 0 { return @gains[start + stops.trailing_zeros()] }
+
+    last = start + window - 1
+    if @displacement(last) < last - home { return off }
+    start += window
+  }
+
+  // A window can't go round the end of the table.
   if @search(key) is :found(slot) { @gains[slot] } else { off }
 }
 

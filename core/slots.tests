@@ -63,3 +63,15 @@ test "a long turnover leaves nothing behind that would slow a search" {
   for key in 2000 - 64..2000 { expect fresh.put(u32(key), unity) }
   for slot in 0..64 { expect slots.displacement(slot) == fresh.displacement(slot) }
 }
+
+test "a lookup by windows agrees with a plain search at every load" {
+  var slots = Slots(128, [u8(each(0..4)); 16])
+  for added in 0..128 {
+    expect slots.put(u32(added), numbered_gain(added))
+    for key in 0..160 {
+      expected = if key <= added { numbered_gain(key) } else { off }
+      expect slots.get(u32(key)) == expected
+      expect (slots.search(u32(key)) is :found(_)) == (key <= added)
+    }
+  }
+}
