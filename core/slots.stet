@@ -11,6 +11,9 @@ import ./probing { Secret, SlotCount, home_slot, probe, steps_to }
 // How many slots a lookup compares at once. Their keys fill one 32-byte vector.
 const window = 8
 
+// How many slots a scan of the whole table tests at once.
+const block = 64
+
 // A slot is free when its gain is `off`, and then its key means nothing. Keys and gains are kept
 // apart so that a slot takes six bytes, with no padding.
 pub type Slots {
@@ -83,10 +86,20 @@ pub fn Slots.remove(edit self, key: u32) {
 }
 
 // Returns the entries whose keys pass a test, in no particular order.
-pub fn Slots.entries_where(self, is_wanted: pure fn(u32) -> Bool) -> List<Entry> {
+pub simd fn Slots.entries_where(self, is_wanted: pure fn(u32) -> Bool) -> List<Entry> {
   var entries = List<Entry>()
-  for slot, key in @keys {
-    if is_wanted(key) and @gains[slot] != off { entries.push(Entry { key, gain: @gains[slot] }) }
+  for start in 0..@count by block {
+    end = min(start + block, @count)
+
+    // Few keys are wanted, so a vector test rules out most blocks.
+    var wanted: u32 = 0
+    for key in @keys[start..end] { wanted |= u32(is_wanted(key)) }
+    if wanted == 0 { continue }
+
+    for slot in start..end {
+      entry = Entry { key: @keys[slot], gain: @gains[slot] }
+      if is_wanted(entry.key) and entry.gain != off { entries.push(entry) }
+    }
   }
 
   entries

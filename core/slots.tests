@@ -75,3 +75,11 @@ test "a lookup by windows agrees with a plain search at every load" {
     }
   }
 }
+
+test "a scan finds the wanted entries in every block" {
+  spacing = u32(each(1, 7, 100))
+  var slots = Slots(512, secret)
+  for key in 0..400 { expect slots.put(u32(key), unity) }
+  found = slots.entries_where(key => key % spacing == 0).map(entry => entry.key)
+  expect found.sorted() == List.filled_by(400, key => u32(key)).filter(key => key % spacing == 0)
+}
