@@ -48,6 +48,7 @@ Refusal is Shown {
 pub data Crosspoint { input: Input, output: Output, gain: F32 }
 
 pub type GainTable { slots: Slots }
+  claim @slots.is_sound()
 
 // Returns a table in which every crosspoint is off. The secret is the key of its hash, so get it
 // from `Random.bytes(16)`. Anyone who knew it could choose crosspoints that make lookups slow.

@@ -15,9 +15,18 @@ pub type Secret = [u8; 16]
 
 // Without the secret, nobody can choose crosspoints that pile up in one part of the table.
 pub inline fn home_slot(secret: Secret, key: u32, slot_count: SlotCount) -> Int {
-  claim 0 <= result < slot_count
+  claim result == home_of(secret, key, slot_count)
 
   Int(siphash.siphash13(secret, key, []) >> 32) & (slot_count - 1)
+}
+
+// The same, for proofs. They need nothing of the hash but that it always gives the same answer.
+pub spec fn home_of(secret: Secret, key: u32, slot_count: SlotCount) -> Int {
+  opaque
+
+  claim 0 <= result < slot_count
+
+  Int(siphash.siphash_with_prefix_spec(secret[..], key, [], 1, 3) >> 32) & (slot_count - 1)
 }
 
 // Returns the slot that a search from `home` visits at `step`, counting from 0.

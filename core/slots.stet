@@ -4,9 +4,11 @@
 // home slots. So a search can give up at the first entry that's closer to home than its own key
 // would be, which keeps it short even when no slot is free.
 
+part slot_rules
+
 import half { F16 }
 import ./gains { off }
-import ./probing { Secret, SlotCount, home_slot, probe, steps_to }
+import ./probing { Secret, SlotCount, home_of, home_slot, probe, steps_to }
 
 // How many slots a lookup compares at once. Their keys fill one 32-byte vector.
 const window = 8
@@ -30,6 +32,9 @@ pub data Entry { key: u32, gain: F16 }
 type Search = found(Size) | absent(Size)
 
 pub fn Slots.new(count: SlotCount, secret: Secret) -> Slots {
+  claim result.is_sound() and result.count == count and result.taken == 0
+  claim every key: u32 { result.stored(key) == off }
+
   Slots {
     secret,
     count,
@@ -44,20 +49,17 @@ pub fn Slots.new(count: SlotCount, secret: Secret) -> Slots {
 // It compares a window of slots at once, and the first window nearly always settles it. It doesn't
 // branch on whether the key was there, since the processor couldn't predict that.
 pub inline fn Slots.get(self, key: u32) -> F16 {
+  proved require @is_sound()
+  claim result == @stored(key)
+
+  proof path_is_taken(self, key)
   home = home_slot(@secret, key, @count)
   var start = home
   while start + window <= @count {
-    var matches: u32 = 0, free: u32 = 0
-    for lane in 0..window {
-      matches |= if @keys[start + lane] == key { u32(1) << lane } else { 0 }
-    }
+    invariant home <= start and not home <= @slot_of(key) < min(start, @count)
 
-    for lane in 0..window {
-      free |= if @gains[start + lane] == off { u32(1) << lane } else { 0 }
-    }
-
-    stops = matches | free
-    if stops != 0 { return @gains[start + stops.trailing_zeros()] }
+    lane = first_stop(@keys[start..start + window], @gains[start..start + window], key)
+    if lane < window { return @gains[start + lane] }
 
     last = start + window - 1
     if @displacement(last) < last - home { return off }
@@ -68,12 +70,37 @@ pub inline fn Slots.get(self, key: u32) -> F16 {
   if @search(key) is :found(slot) { @gains[slot] } else { off }
 }
 
+// Returns the first lane of a window that has the key or is free, or a number past them all.
+inline fn first_stop(keys: [u32], gains: [F16], key: u32) -> Size {
+  require keys.size == window, gains.size == window
+  claim result >= window or keys[result] == key or gains[result] == off
+  claim every lane in 0..window { lane >= result or (keys[lane] != key and gains[lane] != off) }
+
+  var matches: u32 = 0, free: u32 = 0
+  for lane in 0..window {
+    matches |= if keys[lane] == key { u32(1) << lane } else { 0 }
+  }
+
+  for lane in 0..window {
+    free |= if gains[lane] == off { u32(1) << lane } else { 0 }
+  }
+
+  (matches | free).trailing_zeros()
+}
+
 // Returns false, and changes nothing, if the key is new and no slot is free.
 pub fn Slots.put(edit self, key: u32, gain: F16) -> Bool {
   require gain != off
+  proved require @is_sound()
+  spec is_new = (old self).stored(key) == off
+  claim result == not (is_new and old @taken == @count)
+  claim if result { @is_update_of(old self, key, gain) } else { identical(self, old self) }
 
   match @search(key) {
-    :found(slot) => @gains[slot] = gain
+    :found(slot) => {
+      @gains[slot] = gain
+      proof overwrite_is_update(old self, self, slot, gain)
+    }
     :absent(_) if @taken == @count => return false
     :absent(slot) => @insert_at(slot, key, gain)
   }
@@ -82,6 +109,9 @@ pub fn Slots.put(edit self, key: u32, gain: F16) -> Bool {
 }
 
 pub fn Slots.remove(edit self, key: u32) {
+  proved require @is_sound()
+  claim @is_update_of(old self, key, off)
+
   if @search(key) is :found(slot) { @remove_at(slot) }
 }
 
@@ -107,8 +137,12 @@ pub simd fn Slots.entries_where(self, is_wanted: pure fn(u32) -> Bool) -> List<E
 
 // Returns the same entries in another number of slots, or none if they don't fit.
 pub fn Slots.resized(self, count: SlotCount) -> Slots? {
+  claim if result is some(resized) { resized.is_sound() }
+
   var resized = Slots(count, @secret)
   for slot, gain in @gains {
+    invariant resized.is_sound()
+
     if gain != off and not resized.put(@keys[slot], gain) { return none }
   }
 
@@ -116,8 +150,21 @@ pub fn Slots.resized(self, count: SlotCount) -> Slots? {
 }
 
 fn Slots.search(self, key: u32) -> Search {
+  proved require @is_sound()
+  claim match result {
+    :found(slot) => @has_at(slot, key)
+    :absent(slot) => @stored(key) == off and (@taken == @count or @is_place_for(slot, key))
+  }
+
+  proof path_is_taken(self, key)
   home = home_slot(@secret, key, @count)
   for step in 0..@count {
+    invariant every slot in 0..@count {
+      if @steps(home, slot) < step {
+        @is_taken(slot) and @keys[slot] != key and @distance(slot) >= @steps(home, slot)
+      }
+    }
+
     slot = probe(home, step, @count)
     if @gains[slot] == off { return :absent(slot) }
     if @keys[slot] == key { return :found(slot) }
@@ -130,35 +177,70 @@ fn Slots.search(self, key: u32) -> Search {
 // Returns how many steps a slot's entry is from its home.
 fn Slots.displacement(self, slot: Size) -> Size {
   require slot < @count
+  claim result == @distance(slot)
 
   steps_to(slot, home_slot(@secret, @keys[slot], @count), @count)
 }
 
 // Puts an entry in `start`, and moves each entry from there to the next free slot along by one.
 fn Slots.insert_at(edit self, start: Size, key: u32, gain: F16) {
+  proved require @is_sound() and @stored(key) == off and @is_place_for(start, key)
+  proved require @taken < @count and gain != off
+  claim @is_update_of(old self, key, gain)
+
+  spec before = self
+  spec var end = start
   var carried_key = key, carried_gain = gain
   for step in 0..@count {
+    invariant @count == before.count and @secret == before.secret and @taken == before.taken
+    invariant @is_shift_of(before, start, step, key, gain)
+    invariant every slot in 0..@count {
+      if @steps(start, slot) < step { before.is_taken(slot) }
+    }
+
+    invariant carried_gain != off and @gains.count(each => each != off) == @taken
+    invariant if step == 0 {
+      carried_key == key and carried_gain == gain
+    } else {
+      carried_key == before.keys[probe(start, step - 1, @count)]
+        and carried_gain == before.gains[probe(start, step - 1, @count)]
+    }
+
     slot = probe(start, step, @count)
     swap(edit @keys[slot], edit carried_key)
     swap(edit @gains[slot], edit carried_gain)
+    spec end = slot
     if carried_gain == off { break }
   }
 
   @taken += 1
+  proof shift_is_update(before, self, start, end, key, gain)
 }
 
 // Frees a slot, and moves the entries after it back towards their homes. Otherwise a search for one
 // of those would stop at the gap.
 fn Slots.remove_at(edit self, slot: Size) {
+  proved require @is_sound() and @is_taken(slot)
+  claim @is_update_of(old self, old @keys[slot], off)
+
+  spec key = @keys[slot]
+  @gains[slot] = off
+  @taken -= 1
+  proof freeing_leaves_gap(old self, self, slot)
+
   var gap = slot
   loop {
-    @gains[gap] = off
+    invariant @is_sound_but_for(gap) and @has_gains_of(old self, key, off)
+    invariant @taken == old @taken - 1
+
     next = probe(gap, 1, @count)
     if @gains[next] == off or @displacement(next) == 0 { break }
+
+    spec before = self
     @keys[gap] = @keys[next]
     @gains[gap] = @gains[next]
+    @gains[next] = off
+    proof moving_back_moves_gap(before, self, gap, next)
     gap = next
   }
-
-  @taken -= 1
 }

@@ -1,0 +1,282 @@
+// The terms in which the claims on Slots are written, and the lemmas that their proofs use. None of
+// this is compiled.
+
+part of slots
+
+// The gain that the slots hold for a key, found by looking in all of them.
+pub spec fn Slots.stored(self, key: u32) -> F16 {
+  slot = @slot_of(key)
+  if slot < @count { @gains[slot] } else { off }
+}
+
+pub spec fn Slots.is_sound(self) -> Bool {
+  @taken == @gains.count(gain => gain != off)
+    and @has_no_key_twice()
+    and every slot in 0..@count { @is_in_order(slot) }
+}
+
+// Whether these are sound, and hold what `before` did except that `key` now has `gain`.
+pub spec fn Slots.is_update_of(self, before: Slots, key: u32, gain: F16) -> Bool {
+  @is_sound()
+    and @has_gains_of(before, key, gain)
+    and @taken == before.taken + Int(gain != off) - Int(before.stored(key) != off)
+}
+
+spec fn Slots.has_gains_of(self, before: Slots, key: u32, gain: F16) -> Bool {
+  @is_like(before) and every other: u32 {
+    @stored(other) == if other == key { gain } else { before.stored(other) }
+  }
+}
+
+spec fn Slots.is_like(self, other: Slots) -> Bool {
+  @count == other.count and @secret == other.secret
+}
+
+// A slot that has the key, or `count` if none does.
+spec fn Slots.slot_of(self, key: u32) -> Int {
+  opaque
+
+  claim result == @count or @has_at(result, key)
+  claim every slot in 0..@count {
+    if @has_at(slot, key) { result < @count }
+  }
+
+  range_list(0, @count).find_where(slot => @has_at(slot, key)) else @count
+}
+
+spec fn Slots.is_taken(self, slot: Int) -> Bool { 0 <= slot < @count and @gains[slot] != off }
+
+spec fn Slots.has_at(self, slot: Int, key: u32) -> Bool { @is_taken(slot) and @keys[slot] == key }
+
+spec fn Slots.has_no_key_twice(self) -> Bool {
+  every a in 0..@count {
+    every b in 0..@count {
+      if @is_taken(a) and @has_at(b, @keys[a]) { a == b }
+    }
+  }
+}
+
+spec fn Slots.previous(self, slot: Int) -> Int {
+  if slot == 0 { @count - 1 } else { slot - 1 }
+}
+
+spec fn Slots.next(self, slot: Int) -> Int {
+  if slot + 1 == @count { 0 } else { slot + 1 }
+}
+
+spec fn Slots.steps(self, from: Int, to: Int) -> Int {
+  if to >= from { to - from } else { to + @count - from }
+}
+
+spec fn Slots.home(self, key: u32) -> Int { home_of(@secret, key, @count) }
+
+spec fn Slots.distance(self, slot: Int) -> Int {
+  require 0 <= slot < @count
+
+  @steps(@home(@keys[slot]), slot)
+}
+
+// Whether a search would go on as far as this slot, if it were `distance` steps from its home.
+spec fn Slots.is_reached(self, slot: Int, distance: Int) -> Bool {
+  distance <= 0 or (@is_taken(@previous(slot)) and @distance(@previous(slot)) >= distance - 1)
+}
+
+// Robin Hood order, as a rule about each slot and the one before it.
+spec fn Slots.is_in_order(self, slot: Int) -> Bool {
+  not @is_taken(slot) or @is_reached(slot, @distance(slot))
+}
+
+// Whether putting a key in this slot, ahead of any entry that's there, keeps that order.
+spec fn Slots.is_place_for(self, slot: Int, key: u32) -> Bool {
+  distance = @steps(@home(key), slot)
+  0 <= slot < @count
+    and @is_reached(slot, distance)
+    and (not @is_taken(slot) or @distance(slot) < distance)
+}
+
+// Whether `length` slots from `start` have been overwritten, the first with a new entry and each of
+// the others with what the slot before it had.
+spec fn Slots.is_shift_of(
+  self,
+  before: Slots,
+  start: Int,
+  length: Int,
+  key: u32,
+  gain: F16,
+) -> Bool {
+  @is_like(before) and every slot in 0..@count {
+    if @steps(start, slot) >= length {
+      @keys[slot] == before.keys[slot] and @gains[slot] == before.gains[slot]
+    } else if slot == start {
+      @keys[slot] == key and @gains[slot] == gain
+    } else {
+      @keys[slot] == before.keys[@previous(slot)] and @gains[slot] == before.gains[@previous(slot)]
+    }
+  }
+}
+
+// What holds partway through a removal. Only the entry after the gap may be out of order, and it
+// wouldn't be if it moved into the gap.
+spec fn Slots.is_sound_but_for(self, gap: Int) -> Bool {
+  0 <= gap < @count
+    and not @is_taken(gap)
+    and @taken == @gains.count(gain => gain != off)
+    and @has_no_key_twice()
+    and (not @is_taken(@next(gap)) or @is_reached(gap, @distance(@next(gap)) - 1))
+    and every slot in 0..@count { slot == @next(gap) or @is_in_order(slot) }
+}
+
+// No slot between a key's home and its entry would make a search give up.
+proof fn path_is_taken(slots: Slots, key: u32) {
+  require slots.is_sound()
+
+  spec home = slots.home(key)
+  spec end = slots.slot_of(key)
+  claim if end < slots.count {
+    every slot in 0..slots.count {
+      if slots.steps(home, slot) <= slots.steps(home, end) {
+        slots.is_taken(slot) and slots.distance(slot) >= slots.steps(home, slot)
+      }
+    }
+  } by {
+    prove every slot in 0..slots.count {
+      if slots.steps(home, slot) <= slots.steps(home, end) {
+        slots.is_taken(slot) and slots.distance(slot) >= slots.steps(home, slot)
+      }
+    } by {
+      step_back(slots, end, slot)
+    }
+  }
+}
+
+proof fn step_back(slots: Slots, end: Int, slot: Int) {
+  require slots.is_sound(), slots.is_taken(end), 0 <= slot < slots.count
+  require slots.steps(slot, end) <= slots.distance(end)
+  decreases slots.steps(slot, end)
+  claim slots.is_taken(slot)
+    and slots.distance(slot) >= slots.distance(end) - slots.steps(slot, end)
+
+  if slot != end {
+    next = slots.next(slot)
+    step_back(slots, end, next)
+    prove slots.is_in_order(next)
+  }
+}
+
+// So moving an entry along by one can't take it all the way round to its home.
+proof fn stops_short_of_free_slot(slots: Slots, slot: Int, free: Int) {
+  require slots.is_sound(), slots.is_taken(slot), 0 <= free < slots.count, not slots.is_taken(free)
+  claim slots.distance(slot) < slots.count - 1
+
+  if slots.distance(slot) == slots.count - 1 { step_back(slots, slot, free) }
+}
+
+proof fn overwrite_is_update(before: Slots, after: Slots, slot: Int, gain: F16) {
+  require before.is_sound(), before.is_taken(slot), gain != off
+  require after.is_like(before), after.taken == before.taken, after.keys == before.keys
+  require after.gains == before.gains.with_item_at(slot, gain)
+  claim after.is_update_of(before, before.keys[slot], gain)
+
+  prove after.has_no_key_twice()
+  prove every each in 0..after.count { after.is_in_order(each) } by {
+    prove before.is_in_order(each)
+  }
+
+  prove every key: u32 { after.slot_of(key) == before.slot_of(key) }
+}
+
+proof fn shift_is_update(before: Slots, after: Slots, start: Int, end: Int, key: u32, gain: F16) {
+  require before.is_sound(), before.stored(key) == off, before.is_place_for(start, key), gain != off
+  require 0 <= end < before.count, not before.is_taken(end)
+  require every slot in 0..before.count {
+    if before.steps(start, slot) < before.steps(start, end) { before.is_taken(slot) }
+  }
+
+  require after.is_shift_of(before, start, before.steps(start, end) + 1, key, gain)
+  require after.taken == before.taken + 1, after.taken == after.gains.count(each => each != off)
+  claim after.is_update_of(before, key, gain)
+
+  prove after.has_no_key_twice()
+  prove every slot in 0..after.count { after.is_in_order(slot) } by {
+    previous = before.previous(slot)
+    offset = before.steps(start, slot)
+    length = before.steps(start, end)
+    prove before.is_in_order(slot) and before.is_in_order(previous)
+    prove before.steps(start, previous) == if offset == 0 { before.count - 1 } else { offset - 1 }
+    prove if offset == 0 { after.is_in_order(slot) }
+    prove if 0 < offset <= length { after.distance(slot) <= before.distance(previous) + 1 }
+    prove if offset == 1 and length > 0 { after.is_in_order(slot) }
+    prove if 1 < offset <= length {
+      after.distance(previous) == before.distance(before.previous(previous)) + 1
+    } by {
+      stops_short_of_free_slot(before, before.previous(previous), end)
+    }
+
+    prove if 1 < offset <= length { after.is_in_order(slot) }
+    prove if offset > length { after.is_in_order(slot) }
+  }
+
+  prove after.has_at(start, key)
+  prove every other: u32 {
+    if other != key { after.stored(other) == before.stored(other) }
+  } by {
+    was = before.slot_of(other)
+    now = after.slot_of(other)
+    prove if was < before.count {
+      after.has_at(
+        if before.steps(start, was) < before.steps(start, end) { before.next(was) } else { was },
+        other,
+      )
+    }
+
+    prove if now < before.count {
+      before.has_at(
+        if before.steps(start, now) <= before.steps(start, end) {
+          before.previous(now)
+        } else {
+          now
+        },
+        other,
+      )
+    }
+  }
+}
+
+proof fn freeing_leaves_gap(before: Slots, after: Slots, gap: Int) {
+  require before.is_sound(), before.is_taken(gap)
+  require after.is_like(before), after.taken == before.taken - 1, after.keys == before.keys
+  require after.gains == before.gains.with_item_at(gap, off)
+  claim after.is_sound_but_for(gap) and after.has_gains_of(before, before.keys[gap], off)
+
+  prove after.has_no_key_twice()
+  prove before.is_in_order(gap) and before.is_in_order(before.next(gap))
+  prove every slot in 0..after.count { slot == after.next(gap) or after.is_in_order(slot) } by {
+    prove before.is_in_order(slot)
+  }
+
+  prove every key: u32 {
+    after.slot_of(key) == if key == before.keys[gap] { after.count } else { before.slot_of(key) }
+  }
+}
+
+proof fn moving_back_moves_gap(before: Slots, after: Slots, gap: Int, next: Int) {
+  require before.is_sound_but_for(gap), next == before.next(gap)
+  require before.is_taken(next), before.distance(next) > 0
+  require after.is_like(before), after.taken == before.taken
+  require after.keys == before.keys.with_item_at(gap, before.keys[next])
+  require after.gains == before.gains.with_item_at(gap, before.gains[next]).with_item_at(next, off)
+  claim after.is_sound_but_for(next)
+  claim every key: u32 { after.stored(key) == before.stored(key) }
+
+  prove after.has_no_key_twice()
+  prove after.distance(gap) == before.distance(next) - 1
+  prove before.next(next) == next or before.is_in_order(before.next(next))
+  prove every slot in 0..after.count { slot == after.next(next) or after.is_in_order(slot) } by {
+    prove slot == next or before.is_in_order(slot)
+  }
+
+  prove after.has_at(gap, before.keys[next])
+  prove every key: u32 {
+    after.slot_of(key) == if key == before.keys[next] { gap } else { before.slot_of(key) }
+  }
+}
