@@ -5,6 +5,7 @@
 
 pub module
 
+import half { F16 }
 import ./core/gains
 import ./core/pairs
 import ./core/probing
@@ -49,12 +50,18 @@ pub data Crosspoint { input: Input, output: Output, gain: F32 }
 
 pub type GainTable { slots: Slots }
   claim @slots.is_sound()
+  claim every key: u32 { gains.is_storable(@slots.stored(key)) }
 
 // Returns a table in which every crosspoint is off. The secret is the key of its hash, so get it
 // from `Random.bytes(16)`. Anyone who knew it could choose crosspoints that make lookups slow.
 pub fn GainTable.new(slot_count: SlotCount, secret: [u8]) -> GainTable {
   require secret.size == 16
+  claim result.slot_count() == slot_count and result.live_count() == 0
+  claim every input: Input {
+    every output: Output { result.gain(input, output) == 0.0 }
+  }
 
+  proof gains.off_is_zero()
   var key = [u8(0); 16]
   key[..].copy_from(secret)
   GainTable { slots: Slots(slot_count, key) }
@@ -67,8 +74,11 @@ pub fn GainTable.live_count(self) -> Size { @slots.taken }
 
 // Returns a crosspoint's gain, which is zero if it's off.
 pub simd fn GainTable.gain(self, input: Input, output: Output) -> F32 {
+  claim result.is_finite()
   claim never allocates
   claim never frees
+  claim never panics
+  claim terminates
 
   @slots.get(pairs.pack(input, output)).to_f32()
 }
@@ -76,6 +86,23 @@ pub simd fn GainTable.gain(self, input: Input, output: Output) -> F32 {
 // Sets a crosspoint's gain to the nearest 16-bit float. If that's zero, it clears the crosspoint.
 // A gain is a linear factor, and a negative one inverts the polarity.
 pub fn GainTable.set(edit self, input: Input, output: Output, gain: F32) fails Refusal {
+  spec nearest = F16.from_f32(gain).to_f32()
+  spec needs_slot = nearest != 0.0 and (old self).gain(input, output) == 0.0
+  claim if not nearest.is_finite() {
+    fails :invalid_gain
+  } else if needs_slot and (old self).live_count() == (old self).slot_count() {
+    fails :full
+  } else {
+    succeeds
+  }
+
+  claim if succeeds {
+    @is_update_of(old self, input, output, nearest)
+  } else {
+    identical(self, old self)
+  }
+
+  claim never panics
   claim never allocates
   claim never frees
 
@@ -89,15 +116,30 @@ pub fn GainTable.set(edit self, input: Input, output: Output, gain: F32) fails R
 
 // Turns a crosspoint off, and frees its slot if it had one.
 pub fn GainTable.clear(edit self, input: Input, output: Output) {
+  claim @is_update_of(old self, input, output, 0.0)
+  claim never panics
   claim never allocates
   claim never frees
 
+  proof gains.off_is_zero()
   @slots.remove(pairs.pack(input, output))
 }
 
 // Returns an output's live crosspoints, in order of input. This looks at every slot, and allocates,
 // so keep it out of the audio callback.
 pub fn GainTable.live_crosspoints(self, output: Output) -> List<Crosspoint> {
+  claim every listed in result {
+    listed.output == output and listed.gain != 0.0 and listed.gain == @gain(listed.input, output)
+  }
+
+  claim every input: Input {
+    if @gain(input, output) != 0.0 {
+      any listed in result { listed.input == input }
+    }
+  }
+
+  claim every i in 1..result.size { result[i - 1].input < result[i].input }
+
   var live = @slots.entries_where(key => pairs.unpack(key).1 == output).map(crosspoint_of)
   live.sort_by(crosspoint => u16(crosspoint.input))
   live
@@ -106,10 +148,40 @@ pub fn GainTable.live_crosspoints(self, output: Output) -> List<Crosspoint> {
 // Returns a table with the same gains and secret, and another number of slots. This allocates, so
 // keep it out of the audio callback.
 pub fn GainTable.resized(self, slot_count: SlotCount) -> GainTable fails Refusal {
+  claim if @live_count() > slot_count { fails :full } else { succeeds }
+  claim if succeeds {
+    result.slot_count() == slot_count
+      and result.live_count() == @live_count()
+      and every input: Input {
+        every output: Output { result.gain(input, output) == @gain(input, output) }
+      }
+  }
+
   GainTable { slots: @slots.resized(slot_count) else fail :full }
 }
 
 fn crosspoint_of(entry: Entry) -> Crosspoint {
   (input, output) = pairs.unpack(entry.key)
   Crosspoint { input, output, gain: entry.gain.to_f32() }
+}
+
+// Whether this table reads as `before` does, except that one crosspoint has `gain`, and takes a
+// slot only if that isn't zero.
+pub spec fn GainTable.is_update_of(
+  self,
+  before: GainTable,
+  input: Input,
+  output: Output,
+  gain: F32,
+) -> Bool {
+  @gain(input, output) == gain
+    and @slot_count() == before.slot_count()
+    and @live_count()
+      == before.live_count() + Int(gain != 0.0) - Int(before.gain(input, output) != 0.0)
+    and every other_input: Input {
+      every other_output: Output {
+        (other_input, other_output) == (input, output)
+          or @gain(other_input, other_output) == before.gain(other_input, other_output)
+      }
+    }
 }

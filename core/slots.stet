@@ -117,16 +117,61 @@ pub fn Slots.remove(edit self, key: u32) {
 
 // Returns the entries whose keys pass a test, in no particular order.
 pub simd fn Slots.entries_where(self, is_wanted: pure fn(u32) -> Bool) -> List<Entry> {
+  proved require @is_sound()
+  claim every entry in result {
+    is_wanted(entry.key) and entry.gain != off and entry.gain == @stored(entry.key)
+  }
+
+  claim every key: u32 {
+    if is_wanted(key) and @stored(key) != off {
+      any entry in result { entry.key == key }
+    }
+  }
+
+  claim result.all_distinct(entry => entry.key)
+
   var entries = List<Entry>()
   for start in 0..@count by block {
+    invariant every entry in entries {
+      is_wanted(entry.key)
+        and entry.gain == @stored(entry.key)
+        and @slot_of(entry.key) < min(start, @count)
+    }
+
+    invariant every slot in 0..min(start, @count) {
+      if @is_taken(slot) and is_wanted(@keys[slot]) {
+        any entry in entries { entry.key == @keys[slot] }
+      }
+    }
+
+    invariant entries.all_distinct(entry => entry.key)
+
     end = min(start + block, @count)
 
     // Few keys are wanted, so a vector test rules out most blocks.
     var wanted: u32 = 0
-    for key in @keys[start..end] { wanted |= u32(is_wanted(key)) }
+    for slot in start..end {
+      invariant wanted != 0 or every earlier in start..slot { not is_wanted(@keys[earlier]) }
+
+      wanted |= u32(is_wanted(@keys[slot]))
+    }
+
     if wanted == 0 { continue }
 
     for slot in start..end {
+      invariant every entry in entries {
+        is_wanted(entry.key) and entry.gain == @stored(entry.key) and @slot_of(entry.key) < slot
+      }
+
+      invariant every earlier in 0..slot {
+        if @is_taken(earlier) and is_wanted(@keys[earlier]) {
+          any entry in entries { entry.key == @keys[earlier] }
+        }
+      }
+
+      invariant entries.all_distinct(entry => entry.key)
+
+      prove if @is_taken(slot) { @slot_of(@keys[slot]) == slot }
       entry = Entry { key: @keys[slot], gain: @gains[slot] }
       if is_wanted(entry.key) and entry.gain != off { entries.push(entry) }
     }
@@ -137,13 +182,29 @@ pub simd fn Slots.entries_where(self, is_wanted: pure fn(u32) -> Bool) -> List<E
 
 // Returns the same entries in another number of slots, or none if they don't fit.
 pub fn Slots.resized(self, count: SlotCount) -> Slots? {
-  claim if result is some(resized) { resized.is_sound() }
+  proved require @is_sound()
+  claim (result is none) == (@taken > count)
+  claim if result is some(resized) {
+    resized.is_sound()
+      and resized.count == count
+      and resized.taken == @taken
+      and every key: u32 { resized.stored(key) == @stored(key) }
+  }
 
+  if @taken > count { return none }
   var resized = Slots(count, @secret)
   for slot, gain in @gains {
-    invariant resized.is_sound()
+    invariant resized.is_sound() and resized.count == count
+    invariant resized.taken == @gains[..slot].count(each => each != off)
+    invariant every key: u32 {
+      resized.stored(key) == if @slot_of(key) < slot { @stored(key) } else { off }
+    }
 
-    if gain != off and not resized.put(@keys[slot], gain) { return none }
+    if gain != off {
+      prove @slot_of(@keys[slot]) == slot
+      was_put = resized.put(@keys[slot], gain)
+      prove was_put
+    }
   }
 
   resized
