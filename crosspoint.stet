@@ -102,9 +102,10 @@ pub fn GainTable.set(edit self, input: Input, output: Output, gain: F32) fails R
     identical(self, old self)
   }
 
-  claim never panics
   claim never allocates
   claim never frees
+  claim never panics
+  claim terminates
 
   rounded = gains.round(gain) else fail :invalid_gain
   if rounded == gains.off {
@@ -117,9 +118,10 @@ pub fn GainTable.set(edit self, input: Input, output: Output, gain: F32) fails R
 // Turns a crosspoint off, and frees its slot if it had one.
 pub fn GainTable.clear(edit self, input: Input, output: Output) {
   claim @is_update_of(old self, input, output, 0.0)
-  claim never panics
   claim never allocates
   claim never frees
+  claim never panics
+  claim terminates
 
   proof gains.off_is_zero()
   @slots.remove(pairs.pack(input, output))

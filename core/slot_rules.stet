@@ -76,6 +76,13 @@ spec fn Slots.distance(self, slot: Int) -> Int {
   @steps(@home(@keys[slot]), slot)
 }
 
+// Each slot's distance, or 0 if it's free.
+spec fn Slots.distances(self) -> [Int] {
+  claim result.size == @count and result.sum() >= 0
+
+  range_list(0, @count).map(slot => if @is_taken(slot) { @distance(slot) } else { 0 })
+}
+
 // Whether a search would go on as far as this slot, if it were `distance` steps from its home.
 spec fn Slots.is_reached(self, slot: Int, distance: Int) -> Bool {
   distance <= 0 or (@is_taken(@previous(slot)) and @distance(@previous(slot)) >= distance - 1)
@@ -266,6 +273,7 @@ proof fn moving_back_moves_gap(before: Slots, after: Slots, gap: Int, next: Int)
   require after.keys == before.keys.with_item_at(gap, before.keys[next])
   require after.gains == before.gains.with_item_at(gap, before.gains[next]).with_item_at(next, off)
   claim after.is_sound_but_for(next)
+  claim after.distances().sum() < before.distances().sum()
   claim every key: u32 { after.stored(key) == before.stored(key) }
 
   prove after.has_no_key_twice()
@@ -275,6 +283,8 @@ proof fn moving_back_moves_gap(before: Slots, after: Slots, gap: Int, next: Int)
     prove slot == next or before.is_in_order(slot)
   }
 
+  prove after.distances()
+    == before.distances().with_item_at(gap, before.distance(next) - 1).with_item_at(next, 0)
   prove after.has_at(gap, before.keys[next])
   prove every key: u32 {
     after.slot_of(key) == if key == before.keys[next] { gap } else { before.slot_of(key) }

@@ -293,6 +293,7 @@ fn Slots.remove_at(edit self, slot: Size) {
   loop {
     invariant @is_sound_but_for(gap) and @has_gains_of(old self, key, off)
     invariant @taken == old @taken - 1
+    decreases @distances().sum()
 
     next = probe(gap, 1, @count)
     if @gains[next] == off or @displacement(next) == 0 { break }
