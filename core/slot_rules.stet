@@ -156,6 +156,7 @@ proof fn path_is_taken(slots: Slots, key: u32) {
   }
 }
 
+// The rule about neighbors, applied at each step back from `end` to `slot`.
 proof fn step_back(slots: Slots, end: Int, slot: Int) {
   require slots.is_sound(), slots.is_taken(end), 0 <= slot < slots.count
   require slots.steps(slot, end) <= slots.distance(end)
@@ -166,11 +167,10 @@ proof fn step_back(slots: Slots, end: Int, slot: Int) {
   if slot != end {
     next = slots.next(slot)
     step_back(slots, end, next)
-    prove slots.is_in_order(next)
   }
 }
 
-// So moving an entry along by one can't take it all the way round to its home.
+// While any slot is free, moving an entry along by one can't take it all the way round to its home.
 proof fn stops_short_of_free_slot(slots: Slots, slot: Int, free: Int) {
   require slots.is_sound(), slots.is_taken(slot), 0 <= free < slots.count, not slots.is_taken(free)
   claim slots.distance(slot) < slots.count - 1
@@ -178,20 +178,7 @@ proof fn stops_short_of_free_slot(slots: Slots, slot: Int, free: Int) {
   if slots.distance(slot) == slots.count - 1 { step_back(slots, slot, free) }
 }
 
-proof fn overwrite_is_update(before: Slots, after: Slots, slot: Int, gain: F16) {
-  require before.is_sound(), before.is_taken(slot), gain != off
-  require after.is_like(before), after.taken == before.taken, after.keys == before.keys
-  require after.gains == before.gains.with_item_at(slot, gain)
-  claim after.is_update_of(before, before.keys[slot], gain)
-
-  prove after.has_no_key_twice()
-  prove every each in 0..after.count { after.is_in_order(each) } by {
-    prove before.is_in_order(each)
-  }
-
-  prove every key: u32 { after.slot_of(key) == before.slot_of(key) }
-}
-
+// An insertion at `start`, which shifts the entries from there up to the free slot `end`.
 proof fn shift_is_update(before: Slots, after: Slots, start: Int, end: Int, key: u32, gain: F16) {
   require before.is_sound(), before.stored(key) == off, before.is_place_for(start, key), gain != off
   require 0 <= end < before.count, not before.is_taken(end)
@@ -212,60 +199,44 @@ proof fn shift_is_update(before: Slots, after: Slots, start: Int, end: Int, key:
     prove before.steps(start, previous) == if offset == 0 { before.count - 1 } else { offset - 1 }
     prove if offset == 0 { after.is_in_order(slot) }
     prove if 0 < offset <= length { after.distance(slot) <= before.distance(previous) + 1 }
-    prove if offset == 1 and length > 0 { after.is_in_order(slot) }
     prove if 1 < offset <= length {
       after.distance(previous) == before.distance(before.previous(previous)) + 1
     } by {
       stops_short_of_free_slot(before, before.previous(previous), end)
     }
 
-    prove if 1 < offset <= length { after.is_in_order(slot) }
     prove if offset > length { after.is_in_order(slot) }
   }
 
+  // The new key is at `start`, and each other key is where it was or one slot on.
   prove after.has_at(start, key)
   prove every other: u32 {
     if other != key { after.stored(other) == before.stored(other) }
   } by {
     was = before.slot_of(other)
-    now = after.slot_of(other)
     prove if was < before.count {
       after.has_at(
         if before.steps(start, was) < before.steps(start, end) { before.next(was) } else { was },
         other,
       )
     }
-
-    prove if now < before.count {
-      before.has_at(
-        if before.steps(start, now) <= before.steps(start, end) {
-          before.previous(now)
-        } else {
-          now
-        },
-        other,
-      )
-    }
   }
 }
 
+// The first step of a removal.
 proof fn freeing_leaves_gap(before: Slots, after: Slots, gap: Int) {
   require before.is_sound(), before.is_taken(gap)
   require after.is_like(before), after.taken == before.taken - 1, after.keys == before.keys
   require after.gains == before.gains.with_item_at(gap, off)
   claim after.is_sound_but_for(gap) and after.has_gains_of(before, before.keys[gap], off)
 
-  prove after.has_no_key_twice()
   prove before.is_in_order(gap) and before.is_in_order(before.next(gap))
   prove every slot in 0..after.count { slot == after.next(gap) or after.is_in_order(slot) } by {
     prove before.is_in_order(slot)
   }
-
-  prove every key: u32 {
-    after.slot_of(key) == if key == before.keys[gap] { after.count } else { before.slot_of(key) }
-  }
 }
 
+// Each later step. It brings an entry closer to its home, which is why a removal ends.
 proof fn moving_back_moves_gap(before: Slots, after: Slots, gap: Int, next: Int) {
   require before.is_sound_but_for(gap), next == before.next(gap)
   require before.is_taken(next), before.distance(next) > 0

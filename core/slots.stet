@@ -97,10 +97,7 @@ pub fn Slots.put(edit self, key: u32, gain: F16) -> Bool {
   claim if result { @is_update_of(old self, key, gain) } else { identical(self, old self) }
 
   match @search(key) {
-    :found(slot) => {
-      @gains[slot] = gain
-      proof overwrite_is_update(old self, self, slot, gain)
-    }
+    :found(slot) => @gains[slot] = gain
     :absent(_) if @taken == @count => return false
     :absent(slot) => @insert_at(slot, key, gain)
   }
@@ -132,20 +129,6 @@ pub simd fn Slots.entries_where(self, is_wanted: pure fn(u32) -> Bool) -> List<E
 
   var entries = List<Entry>()
   for start in 0..@count by block {
-    invariant every entry in entries {
-      is_wanted(entry.key)
-        and entry.gain == @stored(entry.key)
-        and @slot_of(entry.key) < min(start, @count)
-    }
-
-    invariant every slot in 0..min(start, @count) {
-      if @is_taken(slot) and is_wanted(@keys[slot]) {
-        any entry in entries { entry.key == @keys[slot] }
-      }
-    }
-
-    invariant entries.all_distinct(entry => entry.key)
-
     end = min(start + block, @count)
 
     // Few keys are wanted, so a vector test rules out most blocks.
@@ -171,7 +154,6 @@ pub simd fn Slots.entries_where(self, is_wanted: pure fn(u32) -> Bool) -> List<E
 
       invariant entries.all_distinct(entry => entry.key)
 
-      prove if @is_taken(slot) { @slot_of(@keys[slot]) == slot }
       entry = Entry { key: @keys[slot], gain: @gains[slot] }
       if is_wanted(entry.key) and entry.gain != off { entries.push(entry) }
     }
@@ -194,7 +176,6 @@ pub fn Slots.resized(self, count: SlotCount) -> Slots? {
   if @taken > count { return none }
   var resized = Slots(count, @secret)
   for slot, gain in @gains {
-    invariant resized.is_sound() and resized.count == count
     invariant resized.taken == @gains[..slot].count(each => each != off)
     invariant every key: u32 {
       resized.stored(key) == if @slot_of(key) < slot { @stored(key) } else { off }
@@ -253,7 +234,6 @@ fn Slots.insert_at(edit self, start: Size, key: u32, gain: F16) {
   spec var end = start
   var carried_key = key, carried_gain = gain
   for step in 0..@count {
-    invariant @count == before.count and @secret == before.secret and @taken == before.taken
     invariant @is_shift_of(before, start, step, key, gain)
     invariant every slot in 0..@count {
       if @steps(start, slot) < step { before.is_taken(slot) }
@@ -292,7 +272,6 @@ fn Slots.remove_at(edit self, slot: Size) {
   var gap = slot
   loop {
     invariant @is_sound_but_for(gap) and @has_gains_of(old self, key, off)
-    invariant @taken == old @taken - 1
     decreases @distances().sum()
 
     next = probe(gap, 1, @count)
