@@ -20,3 +20,5 @@
 5. Reading a gain never allocates, frees, panics or hangs, so it's safe in the audio callback.
 6. My console shows every live crosspoint of an output, once each, and nothing else.
 7. A NaN or an infinity never reaches the mix, and a change that's refused changes nothing.
+8. Nobody without my secret can tell where a crosspoint will go: the table hashes with all 16 bytes
+   that I gave it, for as long as it lives, and so does a resized copy.

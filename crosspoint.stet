@@ -57,6 +57,7 @@ pub type GainTable { slots: Slots }
 pub fn GainTable.new(slot_count: SlotCount, secret: [u8]) -> GainTable {
   require secret.size == 16
   claim result.slot_count() == slot_count and result.live_count() == 0
+  claim result.hash_secret() == secret
   claim every input: Input {
     every output: Output { result.gain(input, output) == 0.0 }
   }
@@ -153,6 +154,7 @@ pub fn GainTable.resized(self, slot_count: SlotCount) -> GainTable fails Refusal
   claim if @live_count() > slot_count { fails :full } else { succeeds }
   claim if succeeds {
     result.slot_count() == slot_count
+      and result.hash_secret() == @hash_secret()
       and result.live_count() == @live_count()
       and every input: Input {
         every output: Output { result.gain(input, output) == @gain(input, output) }
@@ -167,8 +169,11 @@ fn crosspoint_of(entry: Entry) -> Crosspoint {
   Crosspoint { input, output, gain: entry.gain.to_f32() }
 }
 
-// Whether this table reads as `before` does, except that one crosspoint has `gain`, and takes a
-// slot only if that isn't zero.
+// The secret that the table hashes with. Only claims can read it.
+pub spec fn GainTable.hash_secret(self) -> [u8] { @slots.hash_secret()[..] }
+
+// Whether this table is as `before` was, except that one crosspoint has `gain`, and takes a slot
+// only if that isn't zero.
 pub spec fn GainTable.is_update_of(
   self,
   before: GainTable,
@@ -178,6 +183,7 @@ pub spec fn GainTable.is_update_of(
 ) -> Bool {
   @gain(input, output) == gain
     and @slot_count() == before.slot_count()
+    and @hash_secret() == before.hash_secret()
     and @live_count()
       == before.live_count() + Int(gain != 0.0) - Int(before.gain(input, output) != 0.0)
     and every other_input: Input {

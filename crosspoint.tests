@@ -78,6 +78,27 @@ test "a table can be resized to any size that holds its crosspoints" {
   expect matrix.gain(1, 2) == 0.5 and matrix.gain(3, 4) == 0.25 and matrix.gain(5, 6) == 1.0
 }
 
+fn diagonal(slot_count: SlotCount, key: [u8]) -> GainTable {
+  var matrix = GainTable(slot_count, key)
+  for port in 0..32 { matrix.set(Input(port), Output(port), 1.0) }
+  matrix
+}
+
+// The keys in the order of their slots, which is all that a secret changes.
+fn GainTable.layout(self) -> List<u32> { @slots.entries_where(_ => true).map(entry => entry.key) }
+
+test "every bit of the secret changes where the crosspoints are put" {
+  var other = secret
+  other[each(0..16)] ^= u8(1) << each(0..8)
+  expect diagonal(64, other).layout() != diagonal(64, secret).layout()
+}
+
+test "a resized table is laid out as a new one with the same secret is" {
+  // In a table this sparse no two crosspoints share a home, so the order of setting doesn't show.
+  key = List.filled_by(16, at => u8(at + 1))
+  expect diagonal(each(32, 16_384), key).resized(8192).layout() == diagonal(8192, key).layout()
+}
+
 // The plain version: a gain for every crosspoint of a small matrix.
 const side = 8
 

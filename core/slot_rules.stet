@@ -9,6 +9,9 @@ pub spec fn Slots.stored(self, key: u32) -> F16 {
   if slot < @count { @gains[slot] } else { off }
 }
 
+// The secret that gives each key its home. Slots are only sound if they're laid out by it.
+pub spec fn Slots.hash_secret(self) -> Secret { @secret }
+
 pub spec fn Slots.is_sound(self) -> Bool {
   @taken == @gains.count(gain => gain != off)
     and @has_no_key_twice()

@@ -33,6 +33,7 @@ type Search = found(Size) | absent(Size)
 
 pub fn Slots.new(count: SlotCount, secret: Secret) -> Slots {
   claim result.is_sound() and result.count == count and result.taken == 0
+  claim result.hash_secret() == secret
   claim every key: u32 { result.stored(key) == off }
 
   Slots {
@@ -169,6 +170,7 @@ pub fn Slots.resized(self, count: SlotCount) -> Slots? {
   claim if result is some(resized) {
     resized.is_sound()
       and resized.count == count
+      and resized.hash_secret() == @hash_secret()
       and resized.taken == @taken
       and every key: u32 { resized.stored(key) == @stored(key) }
   }
