@@ -1,5 +1,8 @@
 import half { F16 }
 import random
+import runtime
+import sim
+import tasks
 
 const secret = [u8(7); 16]
 
@@ -43,6 +46,11 @@ test "an invalid gain is refused, and the old one stays" {
   matrix.set(1, 2, 0.5)
   expect matrix.set(1, 2, each(F32.nan(), F32.infinity(), F32(-65_520))) fails :invalid_gain
   expect matrix.gain(1, 2) == 0.5
+}
+
+test "a refusal says what was wrong" {
+  expect "{Refusal.full}" == "the gain table has no free slot"
+  expect "{Refusal.invalid_gain}" == "the gain isn't a number that fits in a 16-bit float"
 }
 
 test "an output's list has just its live crosspoints, in order of input" {
@@ -97,6 +105,42 @@ test "a resized table is laid out as a new one with the same secret is" {
   // In a table this sparse no two crosspoints share a home, so the order of setting doesn't show.
   key = List.filled_by(16, at => u8(at + 1))
   expect diagonal(each(32, 16_384), key).resized(8192).layout() == diagonal(8192, key).layout()
+}
+
+// Returns the kind of check that stops a call, or none if it returns. The kind tells a check that
+// was promised from an index that happens to be out of range later.
+fn panic_of<E: Copy>(call: concurrent fn() -> Int fails E) -> Text? fails E {
+  sim.allow_panics(1)
+
+  // If a check is lost, a huge table mustn't take the machine's memory.
+  _ = tasks.isolated(limits: tasks.Limits { memory: 64 << 20 }, call) catch tasks.StopReport(_) {
+    return runtime.last_stop()?.kind
+  }
+
+  none
+}
+
+test "a secret panics unless it has 16 bytes" {
+  key = List.filled(each(0..=33), u8(7))
+  expect panic_of(() => GainTable(8, key).live_count())
+    == if key.size == 16 { none } else { some("Requires") }
+}
+
+test "a slot count panics unless it's a power of two in range" {
+  count = each(Int.min_value(), -8, -1, 0, 3, 6, 1000, (1 << 32) - 1, (1 << 32) + 1, 1 << 33)
+  expect panic_of(() => GainTable(count, secret).slot_count()) == "Where"
+  expect panic_of(() => GainTable(8, secret).resized(count).slot_count()) == "Where"
+}
+
+test "every power of two up to 2^32 is a slot count" {
+  bits = each(0..=62)
+  expect (SlotCount.of(1 << bits) is not none) == (bits <= 32)
+}
+
+test "a number that isn't a port panics, and doesn't wrap round to one" {
+  number = each(-1, 65_536, 65_537, 1 << 32)
+  expect panic_of(() => Int(Input(number))) == "Convert"
+  expect panic_of(() => Int(Output(number))) == "Convert"
 }
 
 // The plain version: a gain for every crosspoint of a small matrix.
