@@ -17,7 +17,8 @@
    first 2^k probes visit every slot exactly once.
 3. A crosspoint reads as the gain that I last gave it, and changing one never changes another.
 4. Setting a gain to zero removes its entry, and a crosspoint with no entry reads as zero.
-5. Reading a gain never allocates, frees, panics or hangs, so it's safe in the audio callback.
+5. Reading a gain never allocates, frees, panics or hangs, so it's safe in the audio callback. Even
+   in a full table, it gives up on an absent crosspoint without walking through the other slots.
 6. My console shows every live crosspoint of an output, once each, and nothing else.
 7. A NaN or an infinity never reaches the mix, and a change that's refused changes nothing.
 8. Nobody without my secret can tell where a crosspoint will go: the table hashes with all 16 bytes

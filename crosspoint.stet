@@ -5,6 +5,7 @@
 
 pub module
 
+import cost
 import half { F16 }
 import ./core/gains
 import ./core/pairs
@@ -80,6 +81,9 @@ pub simd fn GainTable.gain(self, input: Input, output: Output) -> F32 {
   claim never frees
   claim never panics
   claim terminates
+
+  // The work depends on the entries around this crosspoint's home, and not on the table's size.
+  claim cost.steps() <= 10 * @slots.path_length(pairs.pack(input, output)) + 50
 
   @slots.get(pairs.pack(input, output)).to_f32()
 }

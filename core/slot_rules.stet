@@ -71,6 +71,10 @@ spec fn Slots.steps(self, from: Int, to: Int) -> Int {
   if to >= from { to - from } else { to + @count - from }
 }
 
+spec fn Slots.ahead(self, from: Int, steps: Int) -> Int {
+  if from + steps < @count { from + steps } else { from + steps - @count }
+}
+
 spec fn Slots.home(self, key: u32) -> Int { home_of(@secret, key, @count) }
 
 spec fn Slots.distance(self, slot: Int) -> Int {
@@ -84,6 +88,23 @@ spec fn Slots.distances(self) -> [Int] {
   claim result.size == @count and result.sum() >= 0
 
   range_list(0, @count).map(slot => if @is_taken(slot) { @distance(slot) } else { 0 })
+}
+
+// How many slots a search for the key has to pass, from its home, before one settles it.
+pub spec fn Slots.path_length(self, key: u32) -> Int {
+  opaque
+
+  claim 0 <= result <= @count
+  claim result == @count or @is_settled_at(key, result)
+  claim every step in 0..result { not @is_settled_at(key, step) }
+
+  range_list(0, @count).find_where(step => @is_settled_at(key, step)) else @count
+}
+
+// Whether the slot at this step of a search has the key, or shows that no later slot can.
+spec fn Slots.is_settled_at(self, key: u32, step: Int) -> Bool {
+  slot = @ahead(@home(key), step)
+  not @is_taken(slot) or @keys[slot] == key or @distance(slot) < step
 }
 
 // Whether a search would go on as far as this slot, if it were `distance` steps from its home.
@@ -134,6 +155,17 @@ spec fn Slots.is_sound_but_for(self, gap: Int) -> Bool {
     and @has_no_key_twice()
     and (not @is_taken(@next(gap)) or @is_reached(gap, @distance(@next(gap)) - 1))
     and every slot in 0..@count { slot == @next(gap) or @is_in_order(slot) }
+}
+
+// However large or full a table is, no search goes on past the farthest that an entry is from home.
+pub proof fn no_path_outruns_the_entries(slots: Slots, key: u32, farthest: Size) {
+  require every slot in 0..slots.count {
+    if slots.is_taken(slot) { slots.distance(slot) <= farthest }
+  }
+
+  claim slots.path_length(key) <= farthest + 1
+
+  prove farthest + 1 >= slots.count or slots.is_settled_at(key, farthest + 1)
 }
 
 // No slot between a key's home and its entry would make a search give up.

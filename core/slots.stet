@@ -6,6 +6,7 @@
 
 part slot_rules
 
+import cost
 import half { F16 }
 import ./gains { off }
 import ./probing { Secret, SlotCount, home_of, home_slot, probe, steps_to }
@@ -52,12 +53,14 @@ pub fn Slots.new(count: SlotCount, secret: Secret) -> Slots {
 pub inline fn Slots.get(self, key: u32) -> F16 {
   proved require @is_sound()
   claim result == @stored(key)
+  claim cost.steps() <= 10 * @path_length(key) + 50
 
   proof path_is_taken(self, key)
   home = home_slot(@secret, key, @count)
   var start = home
   while start + window <= @count {
     invariant home <= start and not home <= @slot_of(key) < min(start, @count)
+    invariant start - home <= @path_length(key)
 
     lane = first_stop(@keys[start..start + window], @gains[start..start + window], key)
     if lane < window { return @gains[start + lane] }
@@ -200,9 +203,12 @@ fn Slots.search(self, key: u32) -> Search {
     :absent(slot) => @stored(key) == off and (@taken == @count or @is_place_for(slot, key))
   }
 
+  claim cost.steps() <= 6 * @path_length(key) + 11
+
   proof path_is_taken(self, key)
   home = home_slot(@secret, key, @count)
   for step in 0..@count {
+    invariant step <= @path_length(key)
     invariant every slot in 0..@count {
       if @steps(home, slot) < step {
         @is_taken(slot) and @keys[slot] != key and @distance(slot) >= @steps(home, slot)

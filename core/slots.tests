@@ -1,3 +1,5 @@
+import ./pairs { Input, Output, pack }
+
 const unity = F16.from_bits(0x3c00)
 const secret: Secret = [7; 16]
 
@@ -62,6 +64,29 @@ test "a long turnover leaves nothing behind that would slow a search" {
   var fresh = Slots(64, secret)
   for key in 2000 - 64..2000 { expect fresh.put(u32(key), unity) }
   for slot in 0..64 { expect slots.displacement(slot) == fresh.displacement(slot) }
+}
+
+type Patch = one_input | one_output | diagonal | square | strided
+
+table patch_ports(patch: Patch, number: Int) -> (Int, Int) {
+  :one_input  | _ => (5, number)
+  :one_output | _ => (number, 5)
+  :diagonal   | _ => (number, number)
+  :square     | _ => (number % 64, number / 64)
+  :strided    | _ => (number % 64 * 1024, number / 64 * 1024)
+}
+
+// The proved limit on a lookup's work is only as good as the entries are close to their homes.
+test "a regular patch stays close to home, even in a full table" {
+  patch = each(Patch.all)
+  (count, limit) = each((8192, 16), (4096, 192))
+  var slots = Slots(count, secret)
+  for number in 0..4096 {
+    (input, output) = patch_ports(patch, number)
+    expect slots.put(pack(Input(input), Output(output)), unity)
+  }
+
+  for slot, gain in slots.gains { expect gain == off or slots.displacement(slot) < limit }
 }
 
 test "a lookup by windows agrees with a plain search at every load" {
