@@ -111,6 +111,9 @@ pub fn GainTable.set(edit self, input: Input, output: Output, gain: F32) fails R
   claim never frees
   claim never panics
   claim terminates
+  claim if (old self).live_count() < @slot_count() {
+    cost.steps() <= 10 * (old @slots).run_length(pairs.pack(input, output)) + 50
+  }
 
   rounded = gains.round(gain) else fail :invalid_gain
   if rounded == gains.off {
@@ -127,6 +130,9 @@ pub fn GainTable.clear(edit self, input: Input, output: Output) {
   claim never frees
   claim never panics
   claim terminates
+  claim if (old self).live_count() < @slot_count() {
+    cost.steps() <= 10 * (old @slots).run_length(pairs.pack(input, output)) + 50
+  }
 
   proof gains.off_is_zero()
   @slots.remove(pairs.pack(input, output))

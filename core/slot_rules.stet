@@ -107,6 +107,20 @@ spec fn Slots.is_settled_at(self, key: u32, step: Int) -> Bool {
   not @is_taken(slot) or @keys[slot] == key or @distance(slot) < step
 }
 
+// How many taken slots there are in a row, from the key's home on.
+pub spec fn Slots.run_length(self, key: u32) -> Int { @steps_to_free(@home(key)) }
+
+// The steps from a slot to the next free one, or `count` if none is free.
+spec fn Slots.steps_to_free(self, from: Int) -> Int {
+  opaque
+
+  claim 0 <= result <= @count
+  claim result == @count or not @is_taken(@ahead(from, result))
+  claim every step in 0..result { @is_taken(@ahead(from, step)) }
+
+  range_list(0, @count).find_where(step => not @is_taken(@ahead(from, step))) else @count
+}
+
 // Whether a search would go on as far as this slot, if it were `distance` steps from its home.
 spec fn Slots.is_reached(self, slot: Int, distance: Int) -> Bool {
   distance <= 0 or (@is_taken(@previous(slot)) and @distance(@previous(slot)) >= distance - 1)
@@ -166,6 +180,33 @@ pub proof fn no_path_outruns_the_entries(slots: Slots, key: u32, farthest: Size)
   claim slots.path_length(key) <= farthest + 1
 
   prove farthest + 1 >= slots.count or slots.is_settled_at(key, farthest + 1)
+}
+
+// A search covers the first part of a run, which leaves the rest for an insertion or a removal.
+proof fn path_is_part_of_run(slots: Slots, key: u32) {
+  require slots.is_sound()
+
+  spec path = slots.path_length(key)
+  spec run = slots.run_length(key)
+  spec end = slots.ahead(slots.home(key), path)
+  claim path <= run
+  claim if slots.taken < slots.count { slots.steps_to_free(end) <= run - path }
+
+  free_slot_is_reached(slots, slots.home(key))
+  prove run == slots.count or slots.is_settled_at(key, run)
+  prove if run < slots.count {
+    slots.ahead(end, run - path) == slots.ahead(slots.home(key), run)
+  }
+}
+
+// If any slot is free, a walk from anywhere gets to one before it has gone all the way round.
+proof fn free_slot_is_reached(slots: Slots, from: Int) {
+  require slots.is_sound(), 0 <= from < slots.count
+  claim if slots.taken < slots.count { slots.steps_to_free(from) < slots.count }
+
+  if slots.gains.find(off) is some(free) {
+    prove slots.ahead(from, slots.steps(from, free)) == free
+  }
 }
 
 // No slot between a key's home and its entry would make a search give up.

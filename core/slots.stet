@@ -99,7 +99,9 @@ pub fn Slots.put(edit self, key: u32, gain: F16) -> Bool {
   spec is_new = (old self).stored(key) == off
   claim result == not (is_new and old @taken == @count)
   claim if result { @is_update_of(old self, key, gain) } else { identical(self, old self) }
+  claim cost.steps() <= 10 * (old self).run_length(key) + 50
 
+  proof path_is_part_of_run(self, key)
   match @search(key) {
     :found(slot) => @gains[slot] = gain
     :absent(_) if @taken == @count => return false
@@ -112,7 +114,9 @@ pub fn Slots.put(edit self, key: u32, gain: F16) -> Bool {
 pub fn Slots.remove(edit self, key: u32) {
   proved require @is_sound()
   claim @is_update_of(old self, key, off)
+  claim old @taken == @count or cost.steps() <= 10 * (old self).run_length(key) + 50
 
+  proof path_is_part_of_run(self, key)
   if @search(key) is :found(slot) { @remove_at(slot) }
 }
 
@@ -203,6 +207,10 @@ fn Slots.search(self, key: u32) -> Search {
     :absent(slot) => @stored(key) == off and (@taken == @count or @is_place_for(slot, key))
   }
 
+  claim match result {
+    :found(slot) | :absent(slot) => slot == @ahead(@home(key), @path_length(key))
+  }
+
   claim cost.steps() <= 6 * @path_length(key) + 11
 
   proof path_is_taken(self, key)
@@ -237,11 +245,13 @@ fn Slots.insert_at(edit self, start: Size, key: u32, gain: F16) {
   proved require @is_sound() and @stored(key) == off and @is_place_for(start, key)
   proved require @taken < @count and gain != off
   claim @is_update_of(old self, key, gain)
+  claim cost.steps() <= (old self).steps_to_free(start) + 1
 
   spec before = self
   spec var end = start
   var carried_key = key, carried_gain = gain
   for step in 0..@count {
+    invariant step <= before.steps_to_free(start)
     invariant @is_shift_of(before, start, step, key, gain)
     invariant every slot in 0..@count {
       if @steps(start, slot) < step { before.is_taken(slot) }
@@ -271,8 +281,12 @@ fn Slots.insert_at(edit self, start: Size, key: u32, gain: F16) {
 fn Slots.remove_at(edit self, slot: Size) {
   proved require @is_sound() and @is_taken(slot)
   claim @is_update_of(old self, old @keys[slot], off)
+  claim old @taken == @count or cost.steps() <= 6 * (old self).steps_to_free(slot) + 6
 
   spec key = @keys[slot]
+  spec has_free_slot = @taken < @count
+  spec length = @steps_to_free(slot)
+  proof free_slot_is_reached(self, slot)
   @gains[slot] = off
   @taken -= 1
   proof freeing_leaves_gap(old self, self, slot)
@@ -280,6 +294,12 @@ fn Slots.remove_at(edit self, slot: Size) {
   var gap = slot
   loop {
     invariant @is_sound_but_for(gap) and @has_gains_of(old self, key, off)
+    invariant if has_free_slot {
+      @steps(slot, gap) < length
+        and not @is_taken(@ahead(slot, length))
+        and cost.steps() <= 6 * @steps(slot, gap)
+    }
+
     decreases @distances().sum()
 
     next = probe(gap, 1, @count)
