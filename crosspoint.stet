@@ -27,6 +27,10 @@ pub type SlotCount = probing.SlotCount
 pub fn slots_for(live_count: Size) -> SlotCount {
   claim result >= min(2 * live_count, probing.max_slots)
   claim result == 1 or result < 4 * live_count
+  claim never allocates
+  claim never frees
+  claim never panics
+  claim terminates
 
   var slot_count: SlotCount = 1
   while slot_count < min(2 * live_count, probing.max_slots) { slot_count *= 2 }
@@ -63,16 +67,29 @@ pub fn GainTable.new(slot_count: SlotCount, secret: [u8]) -> GainTable {
     every output: Output { result.gain(input, output) == 0.0 }
   }
 
+  claim never panics
+  claim terminates
+
   proof gains.off_is_zero()
   var key = [u8(0); 16]
   key[..].copy_from(secret)
   GainTable { slots: Slots(slot_count, key) }
 }
 
-pub fn GainTable.slot_count(self) -> SlotCount { @slots.count }
+pub fn GainTable.slot_count(self) -> SlotCount {
+  claim never allocates
+  claim never frees
+
+  @slots.count
+}
 
 // Returns the number of crosspoints whose gain isn't zero.
-pub fn GainTable.live_count(self) -> Size { @slots.taken }
+pub fn GainTable.live_count(self) -> Size {
+  claim never allocates
+  claim never frees
+
+  @slots.taken
+}
 
 // Returns a crosspoint's gain, which is zero if it's off.
 pub simd fn GainTable.gain(self, input: Input, output: Output) -> F32 {
@@ -152,6 +169,8 @@ pub fn GainTable.live_crosspoints(self, output: Output) -> List<Crosspoint> {
   }
 
   claim every i in 1..result.size { result[i - 1].input < result[i].input }
+  claim never panics
+  claim terminates
 
   var live = @slots.entries_where(key => pairs.unpack(key).1 == output).map(crosspoint_of)
   live.sort_by(crosspoint => u16(crosspoint.input))
@@ -170,6 +189,9 @@ pub fn GainTable.resized(self, slot_count: SlotCount) -> GainTable fails Refusal
         every output: Output { result.gain(input, output) == @gain(input, output) }
       }
   }
+
+  claim never panics
+  claim terminates
 
   GainTable { slots: @slots.resized(slot_count) else fail :full }
 }
