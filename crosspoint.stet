@@ -124,6 +124,12 @@ pub fn GainTable.set(edit self, input: Input, output: Output, gain: F32) fails R
     identical(self, old self)
   }
 
+  // These are about the caller's own number, whatever the rounding does. A fader that's pulled down
+  // is never refused, and no gain in range is called invalid, or comes back inverted or far off.
+  claim if gain == 0.0 { succeeds and @gain(input, output) == 0.0 }
+  claim if gain.abs() <= 65_504.0 { never fails :invalid_gain }
+  claim if succeeds and gain.abs() <= 65_504.0 { gains.is_faithful(@gain(input, output), gain) }
+
   claim never allocates
   claim never frees
   claim never panics

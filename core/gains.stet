@@ -10,12 +10,22 @@ pub fn round(gain: F32) -> F16? {
   spec exact = F16.from_f32(gain).to_f32()
   claim (result is none) == not exact.is_finite()
   claim if result is some(rounded) { is_storable(rounded) and rounded.to_f32() == exact }
+  claim if gain == 0.0 { result == off }
+  claim if gain.abs() <= 65_504.0 {
+    result is some(rounded) and is_faithful(rounded.to_f32(), gain)
+  }
 
   proof off_is_zero()
   nearest = F16.from_f32(gain)
   value = nearest.to_f32()
   if not value.is_finite() { return none }
   if value == 0.0 { off } else { nearest }
+}
+
+// Whether a gain that's read back isn't inverted, and is within a 16-bit float's precision.
+pub spec fn is_faithful(heard: F32, wanted: F32) -> Bool {
+  (if wanted < 0.0 { heard <= 0.0 } else { heard >= 0.0 })
+    and (heard - wanted).abs() <= wanted.abs() / 2048.0 + 3e-8
 }
 
 // A gain that's stored is finite, and only `off` reads as zero.
