@@ -107,6 +107,24 @@ test "a resized table is laid out as a new one with the same secret is" {
   expect diagonal(each(32, 16_384), key).resized(8192).layout() == diagonal(8192, key).layout()
 }
 
+// A test's CPU time is counted in calls and loop passes, so this doesn't depend on the machine.
+// Each kind of call takes under 10 ms here, and over 30 ms if it doesn't stop early.
+test "a full table gives up on an absent crosspoint without walking through its slots" {
+  var full = GainTable(8192, secret)
+  for input in 0..8192 { full.set(Input(input), 0, 1.0) }
+  call = each("gain", "set", "clear")
+  tasks.isolated(limits: tasks.Limits { cpu: :total(20ms) }, () => {
+    var matrix = copy full
+    for input in 0..1000 {
+      match call {
+        "gain" => expect matrix.gain(Input(input), 1) == 0.0
+        "set" => expect matrix.set(Input(input), 1, 1.0) fails :full
+        else => matrix.clear(Input(input), 1)
+      }
+    }
+  })
+}
+
 // Returns the kind of check that stops a call, or none if it returns. The kind tells a check that
 // was promised from an index that happens to be out of range later.
 fn panic_of<E: Copy>(call: concurrent fn() -> Int fails E) -> Text? fails E {
