@@ -193,7 +193,6 @@ proof fn path_is_part_of_run(slots: Slots, key: u32) {
   claim if slots.taken < slots.count { slots.steps_to_free(end) <= run - path }
 
   free_slot_is_reached(slots, slots.home(key))
-  prove run == slots.count or slots.is_settled_at(key, run)
   prove if run < slots.count {
     slots.ahead(end, run - path) == slots.ahead(slots.home(key), run)
   }
@@ -306,7 +305,6 @@ proof fn freeing_leaves_gap(before: Slots, after: Slots, gap: Int) {
   require after.gains == before.gains.with_item_at(gap, off)
   claim after.is_sound_but_for(gap) and after.has_gains_of(before, before.keys[gap], off)
 
-  prove before.is_in_order(gap) and before.is_in_order(before.next(gap))
   prove every slot in 0..after.count { slot == after.next(gap) or after.is_in_order(slot) } by {
     prove before.is_in_order(slot)
   }

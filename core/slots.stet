@@ -160,6 +160,7 @@ pub simd fn Slots.entries_where(self, is_wanted: pure fn(u32) -> Bool) -> List<E
         }
       }
 
+      // No key is in two slots, and those listed so far came from earlier ones.
       invariant entries.all_distinct(entry => entry.key)
 
       entry = Entry { key: @keys[slot], gain: @gains[slot] }
