@@ -65,16 +65,44 @@ These hold for every table size and every secret.
   after `clear` as zero. Neither changes any other crosspoint.
 - A crosspoint takes a slot exactly while its gain isn't zero. `set` fails only if the rounded gain
   isn't finite, or if it needs a new slot and none is free, and then it changes nothing.
+- `set` never refuses a gain of zero, and never calls a gain invalid if its size is at most 65,504.
+  Such a gain reads back within one part in 2,048, plus 3e-8, and never with the opposite sign.
 - `gain` never returns a NaN or an infinity.
-- `gain`, `set` and `clear` never allocate, free or panic, and always end.
 - `live_crosspoints` lists exactly the output's live crosspoints, with their gains, once each and in
   order of input.
 - `resized` keeps every gain, and fails only if there would be fewer slots than live crosspoints.
+- A table hashes with all 16 bytes of the secret that it was given. `set`, `clear` and `resized`
+  keep that secret.
+- No call in the table above panics or hangs, if its arguments are valid and memory doesn't run out.
+- A read's work depends on the slots that lie between the crosspoint's home slot and the first one
+  that shows whether it's there: at most 10 steps for each, plus 50. Even in a full table, there's at
+  most one more of those than the farthest that any entry is from its own home.
+- While a slot is free, `set` and `clear` take at most 10 steps for each slot between the
+  crosspoint's home and the next free one, plus 50.
 
-The proofs take std's conversion to and from 16-bit floats as given. That it rounds to the nearest,
-and the two thresholds above, are only tested. So is how well the hash scatters crosspoints, and the
-times are only measured. The tests also compare the table with a full grid, and run the built package
-with a million live crosspoints.
+The compiler also checks that the calls marked "No" above never allocate or free. It checks this
+package's own native build, so put `claim never allocates` and `claim never frees` on your audio
+callback too, as the demo does.
 
-Checked at run time, with a panic: that a secret has 16 bytes, that a slot count is a power of two
-in range, and that the number in `Input(n)` or `Output(n)` is a port.
+### Where the proofs stop
+- They take std's SipHash and its conversion to and from 16-bit floats as given.
+- A step is Stet's unit of work, roughly one pass of a loop. The times above are only measured, and
+  so is the memory that a table takes.
+- They don't say that entries are close to their homes, which depends on the hash and on the secret
+  staying secret. Nor do they limit the work of `set` and `clear` in a full table, or of listing and
+  resizing.
+
+### Only tested
+- That a gain rounds to the nearest 16-bit float, at every halfway point, and the two thresholds
+  above. So is that a NaN, an infinity or a gain from 65,520 up counts as invalid.
+- That the hash is SipHash-1-3 of the whole pair, against OpenSSL's answers, and that it keeps regular
+  patches close to their homes.
+- That `set` and `clear` give up early on an absent crosspoint in a full table.
+- That swapped ports don't compile.
+
+The tests also compare the table with a full grid, and run the built package with a million live
+crosspoints.
+
+### Checked at run time
+A call panics unless a secret has 16 bytes, a slot count is a power of two in range, and the number
+in `Input(n)` or `Output(n)` is a port. Each of those panics is tested.
