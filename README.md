@@ -74,11 +74,12 @@ These hold for every table size and every secret.
 - A table hashes with all 16 bytes of the secret that it was given. `set`, `clear` and `resized`
   keep that secret.
 - No call in the table above panics or hangs, if its arguments are valid and memory doesn't run out.
-- A read's work depends on the slots that lie between the crosspoint's home slot and the first one
-  that shows whether it's there: at most 10 steps for each, plus 50. Even in a full table, there's at
-  most one more of those than the farthest that any entry is from its own home.
-- While a slot is free, `set` and `clear` take at most 10 steps for each slot between the
-  crosspoint's home and the next free one, plus 50.
+- A read stops at the first slot that shows whether the crosspoint is there. If it has to pass n slots
+  to get there, it compares at most n / 8 + 1 windows of eight slots, and probes at most n + 1 single
+  ones. Even in a full table, n is at most one more than the farthest that any entry is from its home
+  slot.
+- While a slot is free, `set` and `clear` make at most n + 2 probes, where n is the number of taken
+  slots in a row from the crosspoint's home slot on.
 
 The compiler also checks that the calls marked "No" above never allocate or free. It checks this
 package's own native build, so put `claim never allocates` and `claim never frees` on your audio
@@ -86,8 +87,8 @@ callback too, as the demo does.
 
 ### Where the proofs stop
 - They take std's SipHash and its conversion to and from 16-bit floats as given.
-- A step is Stet's unit of work, roughly one pass of a loop. The times above are only measured, and
-  so is the memory that a table takes.
+- The limits on work count windows and probes, and wouldn't see a loop that used neither. The times
+  above are only measured, and so is the memory that a table takes.
 - They don't say that entries are close to their homes, which depends on the hash and on the secret
   staying secret. Nor do they limit the work of `set` and `clear` in a full table, or of listing and
   resizing.
@@ -97,7 +98,7 @@ callback too, as the demo does.
   above. So is that a NaN, an infinity or a gain from 65,520 up counts as invalid.
 - That the hash is SipHash-1-3 of the whole pair, against OpenSSL's answers, and that it keeps regular
   patches close to their homes.
-- That `set` and `clear` give up early on an absent crosspoint in a full table.
+- That all the work of `gain`, `set` and `clear` on an absent crosspoint stays small in a full table.
 - That swapped ports don't compile.
 
 The tests also compare the table with a full grid, and run the built package with a million live

@@ -5,7 +5,6 @@
 
 pub module
 
-import cost
 import half { F16 }
 import ./core/gains
 import ./core/pairs
@@ -100,7 +99,9 @@ pub simd fn GainTable.gain(self, input: Input, output: Output) -> F32 {
   claim terminates
 
   // The work depends on the entries around this crosspoint's home, and not on the table's size.
-  claim cost.steps() <= 10 * @slots.path_length(pairs.pack(input, output)) + 50
+  spec path_length = @slots.path_length(pairs.pack(input, output))
+  claim slots.first_stop.calls.size <= path_length / 8 + 1
+  claim probing.probe.calls.size <= path_length + 1
 
   @slots.get(pairs.pack(input, output)).to_f32()
 }
@@ -135,7 +136,7 @@ pub fn GainTable.set(edit self, input: Input, output: Output, gain: F32) fails R
   claim never panics
   claim terminates
   claim if (old self).live_count() < @slot_count() {
-    cost.steps() <= 10 * (old @slots).run_length(pairs.pack(input, output)) + 50
+    probing.probe.calls.size <= (old @slots).run_length(pairs.pack(input, output)) + 2
   }
 
   rounded = gains.round(gain) else fail :invalid_gain
@@ -154,7 +155,7 @@ pub fn GainTable.clear(edit self, input: Input, output: Output) {
   claim never panics
   claim terminates
   claim if (old self).live_count() < @slot_count() {
-    cost.steps() <= 10 * (old @slots).run_length(pairs.pack(input, output)) + 50
+    probing.probe.calls.size <= (old @slots).run_length(pairs.pack(input, output)) + 2
   }
 
   proof gains.off_is_zero()

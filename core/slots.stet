@@ -6,7 +6,6 @@
 
 part slot_rules
 
-import cost
 import half { F16 }
 import ./gains { off }
 import ./probing { Secret, SlotCount, home_of, home_slot, probe, steps_to }
@@ -53,14 +52,17 @@ pub fn Slots.new(count: SlotCount, secret: Secret) -> Slots {
 pub inline fn Slots.get(self, key: u32) -> F16 {
   proved require @is_sound()
   claim result == @stored(key)
-  claim cost.steps() <= 10 * @path_length(key) + 50
+
+  // The answer would be the same if it walked on through a full table, but the audio would stall.
+  claim first_stop.calls.size <= @path_length(key) / window + 1
+  claim probe.calls.size <= @path_length(key) + 1
 
   proof path_is_taken(self, key)
   home = home_slot(@secret, key, @count)
   var start = home
   while start + window <= @count {
     invariant home <= start and not home <= @slot_of(key) < min(start, @count)
-    invariant start - home <= @path_length(key)
+    invariant start - home <= @path_length(key) and first_stop.calls.size * window == start - home
 
     lane = first_stop(@keys[start..start + window], @gains[start..start + window], key)
     if lane < window { return @gains[start + lane] }
@@ -99,7 +101,7 @@ pub fn Slots.put(edit self, key: u32, gain: F16) -> Bool {
   spec is_new = (old self).stored(key) == off
   claim result == not (is_new and old @taken == @count)
   claim if result { @is_update_of(old self, key, gain) } else { identical(self, old self) }
-  claim cost.steps() <= 10 * (old self).run_length(key) + 50
+  claim probe.calls.size <= (old self).run_length(key) + 2
 
   proof path_is_part_of_run(self, key)
   match @search(key) {
@@ -114,7 +116,7 @@ pub fn Slots.put(edit self, key: u32, gain: F16) -> Bool {
 pub fn Slots.remove(edit self, key: u32) {
   proved require @is_sound()
   claim @is_update_of(old self, key, off)
-  claim old @taken == @count or cost.steps() <= 10 * (old self).run_length(key) + 50
+  claim old @taken == @count or probe.calls.size <= (old self).run_length(key) + 2
 
   proof path_is_part_of_run(self, key)
   if @search(key) is :found(slot) { @remove_at(slot) }
@@ -212,7 +214,7 @@ fn Slots.search(self, key: u32) -> Search {
     :found(slot) | :absent(slot) => slot == @ahead(@home(key), @path_length(key))
   }
 
-  claim cost.steps() <= 6 * @path_length(key) + 11
+  claim probe.calls.size <= @path_length(key) + 1
 
   proof path_is_taken(self, key)
   home = home_slot(@secret, key, @count)
@@ -246,7 +248,7 @@ fn Slots.insert_at(edit self, start: Size, key: u32, gain: F16) {
   proved require @is_sound() and @stored(key) == off and @is_place_for(start, key)
   proved require @taken < @count and gain != off
   claim @is_update_of(old self, key, gain)
-  claim cost.steps() <= (old self).steps_to_free(start) + 1
+  claim probe.calls.size <= (old self).steps_to_free(start) + 1
 
   spec before = self
   spec var end = start
@@ -282,7 +284,7 @@ fn Slots.insert_at(edit self, start: Size, key: u32, gain: F16) {
 fn Slots.remove_at(edit self, slot: Size) {
   proved require @is_sound() and @is_taken(slot)
   claim @is_update_of(old self, old @keys[slot], off)
-  claim old @taken == @count or cost.steps() <= 6 * (old self).steps_to_free(slot) + 6
+  claim old @taken == @count or probe.calls.size <= (old self).steps_to_free(slot)
 
   spec key = @keys[slot]
   spec has_free_slot = @taken < @count
@@ -298,7 +300,7 @@ fn Slots.remove_at(edit self, slot: Size) {
     invariant if has_free_slot {
       @steps(slot, gap) < length
         and not @is_taken(@ahead(slot, length))
-        and cost.steps() <= 6 * @steps(slot, gap)
+        and probe.calls.size == @steps(slot, gap)
     }
 
     decreases @distances().sum()
