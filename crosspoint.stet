@@ -78,6 +78,8 @@ pub fn GainTable.new(slot_count: SlotCount, secret: [u8]) -> GainTable {
 pub fn GainTable.slot_count(self) -> SlotCount {
   claim never allocates
   claim never frees
+  claim never panics
+  claim terminates
 
   @slots.count
 }
@@ -86,6 +88,8 @@ pub fn GainTable.slot_count(self) -> SlotCount {
 pub fn GainTable.live_count(self) -> Size {
   claim never allocates
   claim never frees
+  claim never panics
+  claim terminates
 
   @slots.taken
 }
