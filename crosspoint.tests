@@ -125,6 +125,20 @@ test "a full table gives up on an absent crosspoint without walking through its 
   })
 }
 
+// Output 0's first key is the one that a new slot starts with, output 2's keys are left behind in
+// the slots that it gave up, and output 3 was never used. Each takes about 7 ms, counted as above,
+// and 14 ms if the list is made slot by slot.
+test "every output with nothing live is as quick to list as any other" {
+  var matrix = GainTable(8192, secret)
+  for input in 0..4096 { matrix.set(Input(input), 1, 1.0) }
+  for input in 0..1024 { matrix.set(Input(input), 2, 1.0) }
+  for input in 0..1024 { matrix.clear(Input(input), 2) }
+  output = Output(each(0, 2, 3))
+  tasks.isolated(limits: tasks.Limits { cpu: :total(10ms) }, () => {
+    for _ in 0..100 { expect matrix.live_crosspoints(output).is_empty() }
+  })
+}
+
 // Returns the kind of check that stops a call, or none if it returns. The kind tells a check that
 // was promised from an index that happens to be out of range later.
 fn panic_of<E: Copy>(call: concurrent fn() -> Int fails E) -> Text? fails E {
