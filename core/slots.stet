@@ -137,6 +137,9 @@ pub simd fn Slots.entries_where(self, is_wanted: pure fn(u32) -> Bool) -> List<E
 
   claim result.all_distinct(entry => entry.key)
 
+  // Going slot by slot is slow, so there's at most a block of that for each entry that's listed.
+  claim Slots.entry_at.calls.size <= block * result.size
+
   var entries = List<Entry>()
   for start in 0..@count by block {
     end = min(start + block, @count)
@@ -165,12 +168,18 @@ pub simd fn Slots.entries_where(self, is_wanted: pure fn(u32) -> Bool) -> List<E
       // No key is in two slots, and those listed so far came from earlier ones.
       invariant entries.all_distinct(entry => entry.key)
 
-      entry = Entry { key: @keys[slot], gain: @gains[slot] }
+      entry = @entry_at(slot)
       if is_wanted(entry.key) and entry.gain != off { entries.push(entry) }
     }
   }
 
   entries
+}
+
+inline fn Slots.entry_at(self, slot: Size) -> Entry {
+  require slot < @count
+
+  Entry { key: @keys[slot], gain: @gains[slot] }
 }
 
 // Returns the same entries in another number of slots, or none if they don't fit.
