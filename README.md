@@ -55,7 +55,7 @@ a 2.1 GHz Xeon with AVX2, for a table of 131,072 slots.
 | Read any crosspoint | 20 ns | 50 ns | 450 ns |
 | Change a live one | 25 ns | 100 ns | 3 µs |
 | Clear one and set it again | 80 ns | 1 µs | 0.8 ms |
-| List an output | 25 µs | 25 µs | 25 µs |
+| List an output with a few dozen live inputs | 35 µs | 35 µs | 35 µs |
 
 ## What's proved
 These hold for every table size and every secret.
@@ -80,6 +80,8 @@ These hold for every table size and every secret.
   slot.
 - While a slot is free, `set` and `clear` make at most n + 2 probes, where n is the number of taken
   slots in a row from the crosspoint's home slot on.
+- Besides its quick pass over the whole table, `live_crosspoints` reads at most 64 single slots for
+  each crosspoint that it lists.
 
 The compiler also checks that the calls marked "No" above never allocate or free. It checks this
 package's own native build, so put `claim never allocates` and `claim never frees` on your audio
@@ -87,11 +89,10 @@ callback too, as the demo does.
 
 ### Where the proofs stop
 - They take std's SipHash and its conversion to and from 16-bit floats as given.
-- The limits on work count windows and probes, and wouldn't see a loop that used neither. The times
-  above are only measured, and so is the memory that a table takes.
+- The limits on work count windows, probes and single slots, and wouldn't see a loop that used none
+  of them. The times above are only measured, and so is the memory that a table takes.
 - They don't say that entries are close to their homes, which depends on the hash and on the secret
-  staying secret. Nor do they limit the work of `set` and `clear` in a full table, or of listing and
-  resizing.
+  staying secret. Nor do they limit the work of `set` and `clear` in a full table, or of resizing.
 
 ### Only tested
 - That a gain rounds to the nearest 16-bit float, at every halfway point, and the two thresholds

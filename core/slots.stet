@@ -142,19 +142,29 @@ pub simd fn Slots.entries_where(self, is_wanted: pure fn(u32) -> Bool) -> List<E
 
   var entries = List<Entry>()
   for start in 0..@count by block {
+    invariant Slots.entry_at.calls.size <= block * entries.size
+
     end = min(start + block, @count)
 
-    // Few keys are wanted, so a vector test rules out most blocks.
+    // Few entries are wanted, so a vector test rules out most blocks. It has to look at the gains
+    // too, since a free slot still has a key.
     var wanted: u32 = 0
     for slot in start..end {
-      invariant wanted != 0 or every earlier in start..slot { not is_wanted(@keys[earlier]) }
+      invariant (wanted != 0)
+        == any earlier in start..slot { @is_taken(earlier) and is_wanted(@keys[earlier]) }
 
-      wanted |= u32(is_wanted(@keys[slot]))
+      wanted |= u32(@gains[slot] != off) & u32(is_wanted(@keys[slot]))
     }
 
     if wanted == 0 { continue }
 
+    spec size_before = entries.size
     for slot in start..end {
+      invariant Slots.entry_at.calls.size <= block * size_before + slot - start
+      invariant entries.size >= size_before
+      invariant entries.size > size_before
+        or any later in slot..end { @is_taken(later) and is_wanted(@keys[later]) }
+
       invariant every entry in entries {
         is_wanted(entry.key) and entry.gain == @stored(entry.key) and @slot_of(entry.key) < slot
       }
