@@ -100,6 +100,7 @@ callback too, as the demo does.
 - That the hash is SipHash-1-3 of the whole pair, against OpenSSL's answers, and that it keeps regular
   patches close to their homes.
 - That all the work of `gain`, `set` and `clear` on an absent crosspoint stays small in a full table.
+- That it stays small on a live crosspoint too, in a half-full table.
 - That swapped ports don't compile.
 
 The tests also compare the table with a full grid, and run the built package with a million live

@@ -125,6 +125,22 @@ test "a full table gives up on an absent crosspoint without walking through its 
   })
 }
 
+// The claims only count windows and probes. Counted as above, these calls take about 2 ms in all,
+// and over 20 ms if any one of them goes through the whole table.
+test "a crosspoint is added, changed, read and cleared without walking through the other slots" {
+  var half_full = GainTable(8192, secret)
+  for input in 0..4096 { half_full.set(Input(input), 0, 1.0) }
+  tasks.isolated(limits: tasks.Limits { cpu: :total(10ms) }, () => {
+    var matrix = copy half_full
+    for input in 0..1000 {
+      matrix.set(Input(input), 1, 1.0)
+      matrix.set(Input(input), 1, 0.5)
+      expect matrix.gain(Input(input), 1) == 0.5
+      matrix.clear(Input(input), 1)
+    }
+  })
+}
+
 // Output 0's first key is the one that a new slot starts with, output 2's keys are left behind in
 // the slots that it gave up, and output 3 was never used. Each takes about 7 ms, counted as above,
 // and 14 ms if the list is made slot by slot.
