@@ -9,6 +9,13 @@
   can ask for a resized copy.
 - **What happens to a gain that 16 bits can't hold?** One that rounds to zero turns the crosspoint
   off. A NaN, or one that rounds to infinity, is refused.
+- **Must a table stay fast when it's full?** The spec only says that an insert succeeds while a slot
+  is free. So every slot can be used, and near the end a `set` or a `clear` can take milliseconds, and
+  resizing to a full table of four million slots takes most of a minute. Keeping spare slots that
+  the caller can't fill would prevent both, and take more memory.
+- **Does a page fault count as allocating?** It's taken not to. A new table's memory is mapped as
+  it's first used, so the first reads in the audio callback can wait for the system. Touching every
+  page up front would prevent that, but a large table would then take all of its memory at once.
 
 ## Rules that must always hold
 1. Audio never goes to the wrong port: a packed pair unpacks to exactly the input and output that it

@@ -57,6 +57,13 @@ a 2.1 GHz Xeon with AVX2, for a table of 131,072 slots.
 | Clear one and set it again | 80 ns | 1 µs | 0.8 ms |
 | List an output with a few dozen live inputs | 35 µs | 35 µs | 35 µs |
 
+Those are averages. In the full table, one `clear` can take 3 ms, which is longer than many audio
+buffers last. `resized` takes about 10 ms if the copy is at most 90% full, but 0.3 s if it's full.
+
+The system may not map a table's memory until it's first used. So the early calls on a new or resized
+table can take page faults, even those that don't allocate: about 400 in all for a table of this size.
+If your audio thread mustn't take any, have the host lock its memory, as `mlockall` does.
+
 ## What's proved
 These hold for every table size and every secret.
 - Unpacking a packed pair gives back exactly its input and output, for all ports below the limits.
@@ -92,7 +99,8 @@ callback too, as the demo does.
 - The limits on work count windows, probes and single slots, and wouldn't see a loop that used none
   of them. The times above are only measured, and so is the memory that a table takes.
 - They don't say that entries are close to their homes, which depends on the hash and on the secret
-  staying secret. Nor do they limit the work of `set` and `clear` in a full table, or of resizing.
+  staying secret. Nor do they limit the work of resizing, or of `set` and `clear` in a full table.
+  In one that's nearly full, their limit can be most of the table.
 
 ### Only tested
 - That a gain rounds to the nearest 16-bit float, at every halfway point, and the two thresholds
