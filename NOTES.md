@@ -1,21 +1,9 @@
 # Notes
 
 ## Open questions about the spec
-- **Who declares the port limits?** The spec doesn't say, and gives no numbers. The package declares
-  them: 65,536 inputs and 65,536 outputs, numbered from 0. A table isn't told the size of its own
-  matrix, so a router with fewer ports has to check its own numbers.
-- **Does a table grow?** "A table with a free slot" suggests that one can fill up. It never grows by
-  itself, since that would stall the audio. A full table refuses a new crosspoint, and the caller
-  can ask for a resized copy.
-- **What happens to a gain that 16 bits can't hold?** One that rounds to zero turns the crosspoint
-  off. A NaN, or one that rounds to infinity, is refused.
-- **Must a table stay fast when it's full?** The spec only says that an insert succeeds while a slot
-  is free. So every slot can be used, and near the end a `set` or a `clear` can take milliseconds, and
-  resizing to a full table of four million slots takes most of a minute. Keeping spare slots that
-  the caller can't fill would prevent both, and take more memory.
-- **Does a page fault count as allocating?** It's taken not to. A new table's memory is mapped as
-  it's first used, so the first reads in the audio callback can wait for the system. Touching every
-  page up front would prevent that, but a large table would then take all of its memory at once.
+- **What does a block of no samples report?** It's only said to change nothing. It reports what a
+  longer block would: no room, or how many crosspoints are left out. So a table can be tried on a
+  mixer without being heard.
 
 ## Rules that must always hold
 1. Audio never goes to the wrong port: a packed pair unpacks to exactly the input and output that it
@@ -30,3 +18,30 @@
 7. A NaN or an infinity never reaches the mix, and a change that's refused changes nothing.
 8. Nobody without my secret can tell where a crosspoint will go: the table hashes with all 16 bytes
    that I gave it, for as long as it lives, and so does a resized copy.
+9. An output carries exactly its own sources at their gains, and nothing from any other input. A
+   crosspoint that I cleared is silent once its fade is over.
+10. My main and standby routers sound the same, bit for bit: the mix depends on the gains and samples,
+    and never on the secret, the slot count or the order in which I made the changes.
+11. Mixing never allocates, frees, panics or hangs, and never puts out a NaN or an infinity.
+
+## Other rules
+The owner has decided these.
+- There are 65,536 inputs and 65,536 outputs. A table isn't told the size of its own matrix.
+- A table never grows by itself. A full one refuses a new crosspoint.
+- A gain that rounds to zero in 16 bits turns its crosspoint off. A NaN, or a gain that rounds to
+  infinity, is refused.
+- Every slot can be used, though a full table is slow.
+- A page fault isn't an allocation.
+
+These are the mixer's.
+- It has from 1 to 65,536 inputs and outputs, and room for a number of live crosspoints. Those that
+  are fading out don't count against the room. Its gains start at zero.
+- An output sample starts at zero, and each source's sample times its gain is added, in order of
+  input, with each product and sum rounded to 32 bits.
+- A gain that has changed since the last block moves in a straight line, and the block's last sample
+  has exactly the new one.
+- If the table has more live crosspoints than the room, the last block's gains are held. Otherwise a
+  crosspoint with a port that the mixer doesn't have is left out. The call reports either.
+- An input sample that isn't finite is silence, and an output sample that overflows is zero.
+- Samples or places of the wrong size are refused. Neither that nor an empty block changes anything.
+- Neither a block's work nor the mixer's memory grows with inputs times outputs.
