@@ -186,6 +186,26 @@ pub simd fn Slots.entries_where(self, is_wanted: pure fn(u32) -> Bool) -> List<E
   entries
 }
 
+// Copies the entries whose keys pass a test to the start of `into`, in no particular order, and
+// returns how many there were. Unlike `entries_where`, this is for a test that nearly all keys
+// pass.
+pub fn Slots.copy_entries_where(self, edit into: [Entry], is_wanted: pure fn(u32) -> Bool) -> Size {
+  require into.size >= @taken
+
+  var copied: Size = 0
+  for slot, key in @keys {
+    if copied == into.size { break }
+    if not is_wanted(key) { continue }
+
+    // The processor couldn't predict which slots are free, so those are copied and then
+    // overwritten.
+    into[copied] = Entry { key, gain: @gains[slot] }
+    copied += Int(@gains[slot] != off)
+  }
+
+  copied
+}
+
 inline fn Slots.entry_at(self, slot: Size) -> Entry {
   require slot < @count
 

@@ -108,3 +108,14 @@ test "a scan finds the wanted entries in every block" {
   found = slots.entries_where(key => key % spacing == 0).map(entry => entry.key)
   expect found.sorted() == List.filled_by(400, key => u32(key)).filter(key => key % spacing == 0)
 }
+
+test "a copy has the wanted entries and no removed ones, even with no place to spare" {
+  spacing = u32(each(1, 7))
+  var slots = Slots(64, secret)
+  for key in 0..64 { expect slots.put(u32(key), numbered_gain(key)) }
+  for key in 0..each(0, 1, 40, 64) { slots.remove(u32(key)) }
+
+  var into = List.filled(slots.taken + each(0, 3), Entry { key: 0, gain: unity })
+  copied = slots.copy_entries_where(edit into, key => key % spacing == 0)
+  expect into[..copied] == slots.entries_where(key => key % spacing == 0)
+}
