@@ -1,0 +1,51 @@
+import ./pairs { Input, Output, pack }
+
+fn entry(input: Input, output: Output, gain: F32) -> Entry {
+  Entry { key: pack(input, output), gain: F16.from_f32(gain) }
+}
+
+// Returns the gain at each sample of a fade, as one source of ones brings it out.
+fn fade(from: F32, to: F32, length: Size) -> List<F32> {
+  before = [entry(0, 0, from)].filter(each => each.gain != off)
+  after = [entry(0, 0, to)].filter(each => each.gain != off)
+  samples = List.filled(length, F32(1))
+  var places = List.filled(length, F32(9))
+  Block { input_count: 1, output_count: 1, length, before, after, samples }.mix(edit places)
+  places
+}
+
+test "a gain moves in a straight line" {
+  expect fade(0.0, 1.0, 4) == [0.25, 0.5, 0.75, 1.0]
+  expect fade(1.0, 0.0, 4) == [0.75, 0.5, 0.25, 0.0]
+  expect fade(2.0, -2.0, 4) == [1.0, 0.0, -1.0, -2.0]
+  expect fade(2.0, 3.0, 1) == [3.0]
+}
+
+// The smallest and largest gains are among these, and some differences don't fit in 32 bits.
+const awkward_gains: List<F32> = [
+  0.0, 5.960_464_5e-8, 0.099_975_586, 1.0, -3.0, 65_504.0, -65_504.0,
+]
+
+test "a fade ends exactly on the new gain, and stays close to the line without turning back" {
+  (from, to) = (each(awkward_gains), each(awkward_gains))
+  for length in [1, 2, 3, 7, 41, 48, 49, 1000] {
+    gains = fade(from, to, length)
+    expect gains[length - 1] == to
+    for at, gain in gains {
+      exact = F64(from) + (F64(to) - F64(from)) * F64(at + 1) / F64(length)
+      expect (F64(gain) - exact).abs() <= F64(max(from.abs(), to.abs())) * 5e-7
+
+      previous = if at == 0 { from } else { gains[at - 1] }
+      expect min(previous, to) <= gain <= max(previous, to)
+    }
+  }
+}
+
+test "sources that come, go and stay each reach their own output" {
+  before = [entry(0, 0, 1.0), entry(2, 0, 1.0), entry(1, 3, 1.0)]
+  after = [entry(1, 0, 1.0), entry(2, 0, 1.0), entry(0, 2, 1.0)]
+  samples: [F32; 6] = [2.0, 4.0, 20.0, 40.0, 200.0, 400.0]
+  var places = [F32(9); 8]
+  Block { input_count: 3, output_count: 4, length: 2, before, after, samples }.mix(edit places)
+  expect places == [211.0, 440.0, 0.0, 0.0, 1.0, 4.0, 10.0, 0.0]
+}
