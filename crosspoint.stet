@@ -1,15 +1,20 @@
 // The gains at the crosspoints of a large audio matrix, in which almost every crosspoint is off.
 //
 // Only the nonzero gains are kept, as 16-bit floats, in a hash table of a fixed size. Setting,
-// clearing and reading a gain never touch the heap.
+// clearing and reading a gain never touch the heap. Nor does mixing a block of audio from the
+// table, which is in mixer.stet.
 
 pub module
 
+part mixer
+
 import half { F16 }
 import ./core/gains
+import ./core/mixing { Block }
 import ./core/pairs
 import ./core/probing
 import ./core/slots { Entry, Slots }
+import ./core/sorting
 
 // Ports are numbered from 0 to 65,535. `Input.of(n)` and `Output.of(n)` check a number's range.
 pub type Input = pairs.Input

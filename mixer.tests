@@ -1,0 +1,114 @@
+import random
+
+const secret = [u8(7); 16]
+
+fn table_of(slot_count: SlotCount, key: [u8], live: [(Input, Output, F32)]) -> GainTable {
+  var matrix = GainTable(slot_count, key)
+  for (input, output, gain) in live { matrix.set(input, output, gain) }
+  matrix
+}
+
+// Returns a block in which each input stays at one level.
+fn steady(levels: [F32], length: Size = 4) -> List<F32> {
+  levels.flat_map(level => List.filled(length, level))
+}
+
+// Mixes into places that are filled with 9, and returns each output's samples.
+fn Mixer.play(
+  edit self,
+  matrix: GainTable,
+  samples: [F32],
+  report: MixReport = :complete,
+) -> List<List<F32>> {
+  length = samples.size / @input_count
+  var places = List.filled(@output_count * length, F32(9))
+  expect @mix(matrix, samples, edit places) == report
+  List.filled_by(@output_count, output => copy places[output * length..(output + 1) * length])
+}
+
+fn Mixer.settle(edit self, matrix: GainTable) {
+  _ = @play(matrix, List.filled(@input_count * 4, F32(1)))
+}
+
+test "a new crosspoint fades in, and a cleared one fades out" {
+  var mixer = Mixer(3, 2, 4), matrix = table_of(8, secret, [(0, 0, 1.0), (2, 0, 0.5)])
+  samples = steady([1.0, 100.0, 2.0])
+  expect mixer.play(matrix, samples) == [[0.5, 1.0, 1.5, 2.0], [0.0, 0.0, 0.0, 0.0]]
+  expect mixer.play(matrix, samples) == [[2.0, 2.0, 2.0, 2.0], [0.0, 0.0, 0.0, 0.0]]
+
+  matrix.clear(0, 0)
+  matrix.set(1, 1, -0.5)
+  matrix.set(2, 0, 4.0)
+  matrix.set(2, 0, 0.5)
+  expect matrix.live_count() == 2 and matrix.gain(0, 0) == 0.0
+  expect mixer.play(matrix, []) == [[], []]
+  expect mixer.play(matrix, samples) == [[1.75, 1.5, 1.25, 1.0], [-12.5, -25.0, -37.5, -50.0]]
+  expect mixer.play(matrix, steady([1.0, 100.0, 2.0], 2)) == [[1.0, 1.0], [-50.0, -50.0]]
+}
+
+test "sources are added in order of input, however the table was made" {
+  var rng = random.new(1)
+  order = each([0, 1, 2], [0, 2, 1], [1, 0, 2], [1, 2, 0], [2, 0, 1], [2, 1, 0])
+  for _ in 0..20 {
+    key = rng.bytes(16)
+    for slot_count in [4, 1024] {
+      var mixer = Mixer(3, 1, 3), matrix = GainTable(slot_count, key)
+      for input in order { matrix.set(Input(input), 0, 1.0) }
+      mixer.settle(matrix)
+      big: F32 = 16_777_216.0
+      expect mixer.play(matrix, [big, big, 1.0, -big, -big, 1.0]) == [[0.0, 1.0]]
+    }
+  }
+}
+
+test "another table gives a crossfade, unless there's no room for it" {
+  var mixer = Mixer(2, 2, 2)
+  samples = steady([4.0, 8.0])
+  mixer.settle(table_of(2, secret, [(0, 0, 1.0), (1, 1, 1.0)]))
+  crossed = table_of(2, [u8(8); 16], [(0, 1, 1.0), (1, 0, 1.0)])
+  expect mixer.play(crossed, samples) == [[5.0, 6.0, 7.0, 8.0], [7.0, 6.0, 5.0, 4.0]]
+
+  var matrix = table_of(4, secret, [(0, 0, 1.0), (0, 1, 1.0), (1, 1, 1.0)])
+  expect mixer.play(matrix, samples, :no_room) == [[8.0, 8.0, 8.0, 8.0], [4.0, 4.0, 4.0, 4.0]]
+  matrix.clear(0, 1)
+  expect mixer.play(matrix, samples) == [[7.0, 6.0, 5.0, 4.0], [5.0, 6.0, 7.0, 8.0]]
+}
+
+test "an input that isn't finite is silence, and so is an output that overflows" {
+  var mixer = Mixer(2, 1, 2)
+  matrix = table_of(4, secret, [(0, 0, 1.0), (1, 0, 2.0)])
+  mixer.settle(matrix)
+  (nan, infinity) = (F32.nan(), F32.infinity())
+  expect mixer.play(matrix, [nan, infinity, 1.0, 1.0, 0.25, 0.25, -infinity, 3e38])
+    == [[0.5, 0.5, 1.0, 0.0]]
+}
+
+test "an overflow isn't undone by a later source" {
+  var mixer = Mixer(3, 1, 3)
+  matrix = table_of(4, secret, [(0, 0, 1.0), (1, 0, 1.0), (2, 0, 2.0)])
+  mixer.settle(matrix)
+  expect mixer.play(matrix, [3e38, 3e38, 3e38, 3e38, -1e38, -3e38]) == [[0.0, 0.0]]
+}
+
+test "a block of the wrong size changes nothing, and ports that the mixer lacks are left out" {
+  var mixer = Mixer(2, 2, 4)
+  matrix = table_of(4, secret, [(0, 0, 1.0), (2, 0, 1.0), (0, 65_535, 1.0)])
+  (sample_count, place_count) = each((7, 8), (9, 8), (8, 7), (8, 9), (7, 7), (6, 8), (0, 8), (1, 0))
+  var places = List.filled(place_count, F32(9))
+  expect mixer.mix(matrix, List.filled(sample_count, F32(1)), edit places) fails WrongSize {}
+  expect places.all(place => place == 9.0)
+  expect mixer.play(matrix, steady([1.0, 1.0]), :left_out(2))
+    == [[0.25, 0.5, 0.75, 1.0], [0.0, 0.0, 0.0, 0.0]]
+}
+
+test "a crosspoint that would be left out counts against the room, even in an empty block" {
+  matrix = table_of(4, secret, [(0, 0, 1.0), (1, 0, 1.0)])
+  (room, report) = each((0, MixReport.no_room), (1, MixReport.no_room), (2, MixReport.left_out(1)))
+  var mixer = Mixer(1, 1, room)
+  expect mixer.play(matrix, [], report) == [[]]
+  expect mixer.play(matrix, [1.0], report) == [[F32(Int(room == 2))]]
+}
+
+test "a wrong size says what was wrong" {
+  expect "{WrongSize {}}" == "a block needs the same number of samples for every input and output"
+}
