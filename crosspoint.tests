@@ -191,6 +191,13 @@ test "a number that isn't a port panics, and doesn't wrap round to one" {
   expect panic_of(() => Int(Output(number))) == "Convert"
 }
 
+test "a mixer panics unless it has from 1 to 65,536 ports each way, and its room isn't negative" {
+  count = each(-1, 0, 65_537)
+  expect panic_of(() => Mixer(count, 1, 1).room) == "Where"
+  expect panic_of(() => Mixer(1, count, 1).room) == "Where"
+  expect panic_of(() => Mixer(1, 1, -count.abs() - 1).room) == "Where"
+}
+
 // The plain version: a gain for every crosspoint of a small matrix.
 const side = 8
 

@@ -112,3 +112,101 @@ test "a crosspoint that would be left out counts against the room, even in an em
 test "a wrong size says what was wrong" {
   expect "{WrongSize {}}" == "a block needs the same number of samples for every input and output"
 }
+
+// The plain version: a gain for every crosspoint, each read from the table and mixed in turn.
+type PlainMixer { input_count: Int, output_count: Int, room: Int, ended_on: List<List<F32>> }
+
+fn PlainMixer.new(input_count: Int, output_count: Int, room: Int) -> PlainMixer {
+  ended_on = List.filled(output_count, List.filled(input_count, F32(0)))
+  PlainMixer { input_count, output_count, room, ended_on }
+}
+
+fn PlainMixer.mix(edit self, matrix: GainTable, samples: [F32]) -> (List<F32>, MixReport) {
+  n = samples.size / @input_count
+  has_room = matrix.live_count() <= @room
+  var places = List<F32>(), left_out = matrix.live_count()
+  for output in 0..@output_count {
+    starts = copy @ended_on[output]
+    ends = List.filled_by(@input_count, input => {
+      if has_room { matrix.gain(Input(input), Output(output)) } else { starts[input] }
+    })
+
+    for k in 1..=n {
+      var sum: F32 = 0.0
+      for input, end in ends {
+        gain = if k == n { end } else { end + (starts[input] - end) * (F32(n - k) / F32(n)) }
+        sample = samples[input * n + k - 1]
+        if sample.is_finite() { sum += sample * gain }
+      }
+
+      places.push(if sum.is_finite() { sum } else { 0.0 })
+    }
+
+    left_out -= ends.count(gain => gain != 0.0)
+    if n > 0 { @ended_on[output] = ends }
+  }
+
+  (
+    places,
+    if not has_room { :no_room } else if left_out > 0 { :left_out(left_out) } else { :complete },
+  )
+}
+
+fn check_block(edit mixer: Mixer, edit plain: PlainMixer, matrix: GainTable, samples: [F32]) {
+  (expected, report) = plain.mix(matrix, samples)
+  var places = List.filled(expected.size, F32.nan())
+  expect mixer.mix(matrix, samples, edit places) == report
+  expect places.map(place => place.bits()) == expected.map(place => place.bits())
+}
+
+// Mostly these differ widely in size, so that the order of adding them shows.
+fn random_samples(edit rng: random.Rng, count: Size) -> List<F32> {
+  odd: [F32; 7] = [F32.nan(), F32.infinity(), -F32.infinity(), 3e38, -3e38, -0.0, 1e-42]
+  List.filled_by(count, _ => {
+    if rng.chance(0.05) { odd[rng.below(7)] } else { F32(rng.normal()).ldexp(rng.below(20)) }
+  })
+}
+
+type FewPorts = Int where 1 <= it <= 5
+type Port = Int where 0 <= it < 5
+type Room = Int where 0 <= it <= 12
+type Length = Int where 0 <= it <= 100
+type Step = set(Port, Port, F32) | clear(Port, Port) | swap_scenes | mix(Length)
+
+test "it agrees with the plain version" (
+  input_count: FewPorts,
+  output_count: FewPorts,
+  room: Room,
+  key: [u8; 16],
+  steps: List<Step>,
+) {
+  var mixer = Mixer(input_count, output_count, room)
+  var plain = PlainMixer(input_count, output_count, room)
+  var matrix = GainTable(8, key), other = GainTable(32, secret), rng = random.new(1)
+  for step in steps {
+    match step {
+      :set(input, output, gain) => matrix.set(Input(input), Output(output), gain) catch _ {}
+      :clear(input, output) => matrix.clear(Input(input), Output(output))
+      :swap_scenes => swap(edit matrix, edit other)
+      :mix(length) => {
+        check_block(edit mixer, edit plain, matrix, random_samples(edit rng, input_count * length))
+      }
+    }
+  }
+}
+
+// Generated lists are too short to give an output many sources, or to try every length.
+test "it agrees with the plain version at every length, while a busy patch changes" {
+  (input_count, output_count) = each((7, 3), (3, 7))
+  var rng = random.new(input_count), matrix = GainTable(64, secret)
+  var mixer = Mixer(input_count, output_count, 24)
+  var plain = PlainMixer(input_count, output_count, 24)
+  for length in 0..=150 {
+    for _ in 0..8 {
+      gain = if rng.chance(0.65) { F32(rng.normal()) } else { 0.0 }
+      matrix.set(Input(rng.below(input_count + 1)), Output(rng.below(output_count + 1)), gain)
+    }
+
+    check_block(edit mixer, edit plain, matrix, random_samples(edit rng, input_count * length))
+  }
+}
