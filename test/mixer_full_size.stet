@@ -1,0 +1,108 @@
+// Runs the built mixer at real sizes, where it uses the processor's vector instructions.
+
+import crosspoint { GainTable, Input, Mixer, Output, input_limit }
+import random
+
+fn check(is_true: Bool, what: Str) {
+  if not is_true { panic("wrong: {what}") }
+}
+
+fn play(edit mixer: Mixer, matrix: GainTable, samples: [F32]) -> List<F32> {
+  var places = List.filled(samples.size / mixer.input_count * mixer.output_count, F32.nan())
+  check(mixer.mix(matrix, samples, edit places) == :complete, "a block's report")
+  places
+}
+
+// Each input i feeds output 65,535 - i. A block takes about 5 ms.
+fn check_every_port(secret: [u8]) {
+  var matrix = GainTable(131_072, secret), mixer = Mixer(65_536, 65_536, 65_536)
+  for input in 0..65_536 { matrix.set(Input(input), Output(65_535 - input), 0.5) }
+  samples = List.filled_by(65_536 * 48, at => F32(at / 48))
+  _ = play(edit mixer, matrix, samples)
+
+  // The quickest of a few is judged, since the machine may be busy.
+  var quickest = 1h
+  for _ in 0..5 {
+    start = Clock.monotonic()
+    places = play(edit mixer, matrix, samples)
+    quickest = min(quickest, Clock.monotonic() - start)
+    for at, place in places {
+      check(place == F32(65_535 - at / 48) / 2.0, "a reversed port")
+    }
+  }
+
+  check(quickest < 250ms, "the time for a block of every port, {quickest}")
+}
+
+// Every input feeds one output, from a full table, and then all of them fade out.
+fn check_one_output(secret: [u8]) {
+  var matrix = GainTable(input_limit, secret), mixer = Mixer(input_limit, 1, input_limit)
+  for input in 0..input_limit { matrix.set(Input(input), 0, 1.0) }
+  samples = List.filled(input_limit * 2, F32(1))
+  empty = GainTable(1, secret)
+  check(play(edit mixer, matrix, samples) == [32_768.0, 65_536.0], "every input fading in")
+  check(play(edit mixer, empty, samples) == [32_768.0, 0.0], "every input fading out")
+  check(play(edit mixer, empty, samples) == [0.0, 0.0], "the silence after that")
+}
+
+const port_count = 4096
+
+// One output's samples, from its sources in the console's lists.
+fn plain_output(before: GainTable, after: GainTable, samples: [F32], output: Output) -> List<F32> {
+  n = samples.size / port_count
+  sources = before.live_crosspoints(output) + after.live_crosspoints(output)
+  var inputs = sources.map(source => Int(source.input)).sorted()
+  inputs.dedup()
+  List.filled_by(n, at => {
+    var sum: F32 = 0.0
+    for input in inputs {
+      (from, to) = (before.gain(Input(input), output), after.gain(Input(input), output))
+      sample = samples[input * n + at]
+      if sample.is_finite() {
+        sum += sample * (to + (from - to) * (F32(n - at - 1) / F32(n)))
+      }
+    }
+
+    if sum.is_finite() { sum } else { 0.0 }
+  })
+}
+
+fn bits(samples: [F32]) -> List<u32> { samples.map(sample => sample.bits()) }
+
+// The standby has another secret, more slots, and gets each block's changes in the opposite order.
+fn check_main_and_standby(edit rng: random.Rng) {
+  var matrix = GainTable(65_536, rng.bytes(16)), standby_matrix = GainTable(262_144, rng.bytes(16))
+  var mixer = Mixer(port_count, port_count, 65_536), standby = Mixer(port_count, port_count, 99_999)
+  odd: [F32; 4] = [F32.nan(), -F32.infinity(), 3e38, 1e-42]
+  for length in [48, 1, 3, 4, 15, 16, 31, 32, 47, 63, 64, 65, 200] {
+    // Each output has 16 possible sources, and about 8 of them are live.
+    var changes = List<(Input, Output, F32)>()
+    for number in 0..port_count * 16 {
+      if rng.chance(0.5) { continue }
+      gain = if rng.chance(0.5) { F32(rng.normal()) } else { 0.0 }
+      changes.push((Input(number * 257 % port_count), Output(number / 16), gain))
+    }
+
+    before = copy matrix
+    for (input, output, gain) in changes { matrix.set(input, output, gain) }
+    for (input, output, gain) in reverse changes { standby_matrix.set(input, output, gain) }
+
+    samples = List.filled_by(port_count * length, _ => {
+      if rng.chance(0.02) { odd[rng.below(4)] } else { F32(rng.normal()) }
+    })
+
+    heard = bits(play(edit mixer, matrix, samples))
+    check(bits(play(edit standby, standby_matrix, samples)) == heard, "the standby's block")
+    for output in 0..port_count by 3 {
+      expected = bits(plain_output(before, matrix, samples, Output(output)))
+      check(heard.chunk(output, length) == expected, "output {output} in a block of {length}")
+    }
+  }
+}
+
+fn main() {
+  var rng = random.new(1)
+  check_every_port(rng.bytes(16))
+  check_one_output(rng.bytes(16))
+  check_main_and_standby(edit rng)
+}
