@@ -9,6 +9,11 @@ pub spec fn Slots.stored(self, key: u32) -> F16 {
   if slot < @count { @gains[slot] } else { off }
 }
 
+// How many entries have keys that pass a test.
+pub spec fn Slots.count_where(self, is_wanted: fn(u32) -> Bool) -> Int {
+  range_list(0, @count).count(slot => @is_taken(slot) and is_wanted(@keys[slot]))
+}
+
 // The secret that gives each key its home. Slots are only sound if they're laid out by it.
 pub spec fn Slots.hash_secret(self) -> Secret { @secret }
 

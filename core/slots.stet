@@ -191,9 +191,41 @@ pub simd fn Slots.entries_where(self, is_wanted: pure fn(u32) -> Bool) -> List<E
 // pass.
 pub fn Slots.copy_entries_where(self, edit into: [Entry], is_wanted: pure fn(u32) -> Bool) -> Size {
   require into.size >= @taken
+  proved require @is_sound()
+  claim result == @count_where(is_wanted) and result <= @taken
+  claim every entry in into[..result] {
+    is_wanted(entry.key) and entry.gain != off and entry.gain == @stored(entry.key)
+  }
+
+  claim every key: u32 {
+    if is_wanted(key) and @stored(key) != off {
+      any at in 0..result { into[at].key == key }
+    }
+  }
+
+  claim into[..result].all_distinct(entry => entry.key)
 
   var copied: Size = 0
   for slot, key in @keys {
+    invariant copied <= @gains[..slot].count(gain => gain != off)
+    invariant copied
+      == range_list(0, slot).count(each => @is_taken(each) and is_wanted(@keys[each]))
+    invariant every entry in into[..copied] {
+      is_wanted(entry.key) and entry.gain == @stored(entry.key) and @slot_of(entry.key) < slot
+    }
+
+    invariant every earlier in 0..slot {
+      if @is_taken(earlier) and is_wanted(@keys[earlier]) {
+        any at in 0..copied { into[at].key == @keys[earlier] }
+      }
+    }
+
+    invariant into[..copied].all_distinct(entry => entry.key)
+
+    prove if copied == into.size {
+      every later in slot..@count { not @is_taken(later) }
+    }
+
     if copied == into.size { break }
     if not is_wanted(key) { continue }
 

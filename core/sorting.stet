@@ -3,6 +3,8 @@
 // It's a radix sort with a pass for each port. On 32,768 entries that's about five times as fast as
 // `sorted.sort_unstable`, which would take more than the millisecond that a block lasts.
 
+part sorting_rules
+
 import ./pairs { unpack }
 import ./slots { Entry }
 
@@ -12,9 +14,26 @@ const lookahead = 16
 // `spare` and `cursors` are scratch space. There has to be a cursor for each port that's used.
 pub fn sort(edit entries: [Entry], edit spare: [Entry], edit cursors: [Size]) {
   require spare.size == entries.size
+  proved require entries.all_distinct(entry => entry.key)
+  proved require fits(entries, :input, cursors.size) and fits(entries, :output, cursors.size)
+  claim is_in_order(entries)
+  claim every entry in entries { (old entries).has(entry) }
+  claim every entry in old entries { entries.has(entry) }
+  claim never panics
+  claim terminates
 
   sort_by_port(entries, edit spare, edit cursors, :input)
+  proof same_entries(entries, spare, :input)
   sort_by_port(spare, edit entries, edit cursors, :output)
+  proof same_entries(spare, entries, :output)
+  proof two_passes_sort(old entries, spare, entries)
+}
+
+// Whether the keys rise, so that none is there twice.
+pub spec fn is_in_order(entries: [Entry]) -> Bool {
+  every later in 0..entries.size {
+    every earlier in 0..later { entries[earlier].key < entries[later].key }
+  }
 }
 
 type Side = input | output
@@ -29,9 +48,24 @@ fn port(entry: Entry, side: Side) -> Size {
 // Copies entries in order of one of their ports. Those with the same port keep their order.
 inline fn sort_by_port(from: [Entry], edit to: [Entry], edit cursors: [Size], side: Side) {
   require to.size == from.size
+  proved require fits(from, side, cursors.size)
+  claim is_pass(from, to, side)
+  claim never panics
 
   find_starts(from, edit cursors, side)
   for at, entry in from {
+    invariant every number in 0..cursors.size {
+      cursors[number] == count_below(from, side, number) + count_at(from, side, number, at)
+    }
+
+    invariant every earlier in 0..at { to[place_of(from, side, earlier)] == from[earlier] }
+
+    prove cursors[port(entry, side)] == place_of(from, side, at)
+    prove every earlier in 0..at { place_of(from, side, earlier) != place_of(from, side, at) } by {
+      places_are_in_order(from, side, earlier, at)
+      places_are_in_order(from, side, at, earlier)
+    }
+
     if from.get(at + lookahead) is some(later) { to.prefetch(cursors[port(later, side)]) }
     place = cursors[port(entry, side)]
     to[place] = entry
@@ -41,11 +75,32 @@ inline fn sort_by_port(from: [Entry], edit to: [Entry], edit cursors: [Size], si
 
 // Points each port's cursor at the place of its first entry.
 inline fn find_starts(entries: [Entry], edit cursors: [Size], side: Side) {
+  proved require fits(entries, side, cursors.size)
+  claim every number in 0..cursors.size { cursors[number] == count_below(entries, side, number) }
+  claim never panics
+
   cursors.fill(0)
-  for entry in entries { cursors[port(entry, side)] += 1 }
+  for at, entry in entries {
+    invariant every number in 0..cursors.size {
+      cursors[number] == count_at(entries, side, number, at)
+    }
+
+    cursors[port(entry, side)] += 1
+  }
 
   var start: Size = 0
   for number in 0..cursors.size {
+    invariant start == count_below(entries, side, number)
+    invariant every other in 0..cursors.size {
+      cursors[other]
+        == if other < number {
+          count_below(entries, side, other)
+        } else {
+          count_at(entries, side, other, entries.size)
+        }
+    }
+
+    proof below_next(entries, side, number)
     count = cursors[number]
     cursors[number] = start
     start += count
