@@ -39,10 +39,20 @@ pub type Mixer {
     and incoming.size == room
     and spare.size == room
     and cursors.size == max(input_count, output_count)
+  claim mixing.is_scene(@held[..@held_count], @input_count, @output_count)
 
 // Returns a mixer whose gains are all zero. `room` is the most live crosspoints that a table may
 // bring it. This allocates, so keep it out of the audio callback.
 pub fn Mixer.new(input_count: PortCount, output_count: PortCount, room: Size) -> Mixer {
+  claim (result.input_count, result.output_count, result.room) == (input_count, output_count, room)
+  claim every input: Input {
+    every output: Output { result.gain(input, output) == 0.0 }
+  }
+
+  claim never panics
+  claim terminates
+
+  proof gains.off_is_zero()
   blank = Entry { key: 0, gain: gains.off }
   Mixer {
     input_count,
@@ -62,11 +72,54 @@ pub fn Mixer.new(input_count: PortCount, output_count: PortCount, room: Size) ->
 // output in the same way, and all of them are overwritten.
 pub fn Mixer.mix(edit self, matrix: GainTable, samples: [F32], edit places: [F32]) -> MixReport
     fails WrongSize {
+  spec n = samples.size / old @input_count
+  spec has_room = matrix.live_count() <= old @room
+  claim succeeds == (samples.size == @input_count * n and places.size == @output_count * n)
+  claim if fails { identical(self, old self) and identical(places, old places) }
+  claim (@input_count, @output_count, @room) == (old @input_count, old @output_count, old @room)
+
+  // The gains that the block ends on.
+  claim every input: Input {
+    every output: Output {
+      @gain(input, output)
+        == if fails or n == 0 or not has_room {
+          (old self).gain(input, output)
+        } else if Int(input) < @input_count and Int(output) < @output_count {
+          matrix.gain(input, output)
+        } else {
+          0.0
+        }
+    }
+  }
+
+  claim if succeeds {
+    every output in 0..@output_count {
+      every at in 0..n {
+        identical(places[output * n + at], @heard(old self, samples, output, at))
+      }
+    }
+  }
+
+  spec outside = matrix.count_outside(old @input_count, old @output_count)
+  claim if succeeds {
+    match result {
+      :complete => has_room and outside == 0
+      :left_out(count) => has_room and count == outside and count > 0
+      :no_room => not has_room
+    }
+  }
+
+  claim if succeeds {
+    every place in places { place.is_finite() }
+  }
+
   claim never allocates
   claim never frees
+  claim never panics
+  claim terminates
 
   length = samples.size / @input_count
-  if samples.size != @input_count * length or places.size != @output_count * length {
+  if samples.size != @input_count * length or places.size != @output_count.checked_mul(length) {
     fail WrongSize {}
   }
 
@@ -77,13 +130,8 @@ pub fn Mixer.mix(edit self, matrix: GainTable, samples: [F32], edit places: [F32
     return :no_room
   }
 
-  count = matrix.slots.copy_entries_where(edit @incoming, key => {
-    (input, output) = pairs.unpack(key)
-    Int(input) < input_count and Int(output) < output_count
-  })
-
+  count = matrix.copy_scene(input_count, output_count, edit @incoming, edit @spare, edit @cursors)
   if length > 0 {
-    sorting.sort(edit @incoming[..count], edit @spare[..count], edit @cursors)
     after = @incoming[..count]
     Block { input_count, output_count, length, before, after, samples }.mix(edit places)
     swap(edit @held, edit @incoming)
@@ -91,4 +139,109 @@ pub fn Mixer.mix(edit self, matrix: GainTable, samples: [F32], edit places: [F32
   }
 
   if count == matrix.live_count() { :complete } else { :left_out(matrix.live_count() - count) }
+}
+
+// Puts the live crosspoints between these ports at the start of `scene`, in order of key, and
+// returns how many there are.
+fn GainTable.copy_scene(
+  self,
+  input_count: PortCount,
+  output_count: PortCount,
+  edit scene: [Entry],
+  edit spare: [Entry],
+  edit cursors: [Size],
+) -> Size {
+  require scene.size >= @live_count(), spare.size == scene.size
+  require cursors.size == max(input_count, output_count)
+  claim result <= @live_count()
+    and @live_count() - result == @count_outside(input_count, output_count)
+  claim mixing.is_scene(scene[..result], input_count, output_count)
+  claim every input: Input {
+    every output: Output {
+      mixing.gain_in(scene[..result], Int(input), Int(output))
+        == if Int(input) < input_count and Int(output) < output_count {
+          @gain(input, output)
+        } else {
+          0.0
+        }
+    }
+  }
+
+  claim never panics
+  claim terminates
+
+  count = @slots.copy_entries_where(edit scene, key => has_ports(key, input_count, output_count))
+  proof slots.counts_add_up(
+    @slots,
+    key => has_ports(key, input_count, output_count),
+    key => not has_ports(key, input_count, output_count),
+  )
+  sorting.sort(edit scene[..count], edit spare[..count], edit cursors)
+
+  proof gains.off_is_zero()
+  prove every entry in scene[..count] {
+    has_ports(entry.key, input_count, output_count)
+      and entry.gain != gains.off
+      and entry.gain == @slots.stored(entry.key)
+  }
+
+  prove every input: Input {
+    every output: Output {
+      mixing.gain_in(scene[..count], Int(input), Int(output))
+        == if Int(input) < input_count and Int(output) < output_count {
+          @gain(input, output)
+        } else {
+          0.0
+        }
+    }
+  } by {
+    key = pairs.pack(input, output)
+    prove Int(key) == Int(output) * input_limit + Int(input)
+    prove has_ports(key, input_count, output_count)
+      == (Int(input) < input_count and Int(output) < output_count)
+    prove if has_ports(key, input_count, output_count) and @slots.stored(key) != gains.off {
+      any entry in scene[..count] { entry.key == key }
+    }
+  }
+
+  count
+}
+
+fn has_ports(key: u32, input_count: Int, output_count: Int) -> Bool {
+  (input, output) = pairs.unpack(key)
+  Int(input) < input_count and Int(output) < output_count
+}
+
+// The gain on which the last block ended. Only claims can read it.
+pub spec fn Mixer.gain(self, input: Input, output: Output) -> F32 {
+  claim result.is_finite() by { gains.off_is_zero() }
+
+  mixing.gain_in(@held[..@held_count], Int(input), Int(output))
+}
+
+// An output's sample, in a block that fades from the gains of `before` to this mixer's.
+// core/mixing_rules.stet has the arithmetic.
+pub spec fn Mixer.heard(self, before: Mixer, samples: [F32], output: Int, at: Int) -> F32 {
+  require samples.size <= 1 << 48, samples.size % @input_count == 0
+  require 0 <= at < samples.size / @input_count
+
+  @block_after(before, samples).heard(output, at)
+}
+
+spec fn Mixer.block_after(self, before: Mixer, samples: [F32]) -> Block {
+  require samples.size <= 1 << 48, samples.size % @input_count == 0
+
+  Block {
+    input_count: @input_count,
+    output_count: @output_count,
+    length: samples.size / @input_count,
+    before: before.held[..before.held_count],
+    after: @held[..@held_count],
+    samples,
+  }
+}
+
+// How many live crosspoints have a port at or above these limits.
+pub spec fn GainTable.count_outside(self, input_count: PortCount, output_count: PortCount) -> Int {
+  @slots.count_where(key => not has_ports(key, input_count, output_count))
 }

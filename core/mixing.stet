@@ -1,9 +1,12 @@
 // The arithmetic of one block: each output's sources are added up, as their gains fade.
 
+part mixing_rules
+
 import half { F16 }
 import ./gains { off }
 import ./pairs
 import ./slots { Entry }
+import ./sorting { is_in_order }
 
 pub type PortCount = Int where 1 <= it <= pairs.input_limit
 
@@ -26,6 +29,11 @@ pub data Block {
 // Overwrites `places`, which is laid out by output as the samples are by input.
 pub fn Block.mix(self, edit places: [F32]) {
   require places.size == @output_count * @length
+  proved require @is_sound()
+  claim @is_mixed(places, @length)
+  claim every place in places { place.is_finite() } by { mix_is_finite(self, places) }
+  claim never panics
+  claim terminates
 
   // Finding the sources takes much of a pass's time, so it pays to mix many samples in each.
   match @length {
@@ -43,49 +51,144 @@ pub fn Block.mix(self, edit places: [F32]) {
 // then writes the same values again.
 fn Block.mix_in_strips<width>(self, edit places: [F32]) {
   require places.size == @output_count * @length, 1 <= width <= @length
+  proved require @is_sound()
+  claim @is_mixed(places, @length)
+  claim never panics
+  claim terminates
 
-  for start in 0..@length by width { @mix_strip<width>(min(start, @length - width), edit places) }
+  for start in 0..@length by width {
+    invariant @is_mixed(places, min(start, @length))
+
+    @mix_strip<width>(min(start, @length - width), edit places)
+  }
 }
 
 // Each sample has a lane to itself, so the width doesn't change its value.
 simd fn Block.mix_strip<width>(self, start: Size, edit places: [F32]) {
   require places.size == @output_count * @length, start + width <= @length
+  proved require @is_sound() and @is_mixed(places, start)
+  claim @is_mixed(places, start + width)
+  claim never panics
+  claim terminates
 
   var shares = [F32(0); width]
-  for lane in 0..width { shares[lane] = share_to_go(start + lane, @length) }
+  for lane in 0..width {
+    invariant every done in 0..lane { identical(shares[done], @share(start + done)) }
 
-  var in_before: Size = 0, in_after: Size = 0
+    shares[lane] = share_to_go(start + lane, @length)
+  }
+
+  var merge = Merge { in_before: 0, in_after: 0 }
   for output in 0..@output_count {
-    var sums = [F32(0); width]
+    invariant @is_merged_to(merge, output * pairs.input_limit)
+    invariant @is_mixed(places, start)
+    invariant every done in 0..output { @is_output_mixed(places, done, start + width) }
 
-    // The two lists are merged. A crosspoint that's in only one of them is off in the other.
-    loop {
-      (old_key, old_gain) = head(@before, in_before)
-      (new_key, new_gain) = head(@after, in_after)
-      key = min(old_key, new_key)
-      if key / pairs.input_limit != output { break }
+    sums = @add_sources<width>(output, start, shares, edit merge)
+    spec places_before = places
+    first = output * @length + start
+    write_strip<width>(sums, edit places[first..first + width])
+    proof strip_is_written(self, places_before, places, output, start, width)
+  }
+}
 
-      from = gain_if(old_key == key, old_gain)
-      to = gain_if(new_key == key, new_gain)
-      in_before += Int(old_key == key)
-      in_after += Int(new_key == key)
+// How far each of the two lists has been read.
+data Merge { in_before: Size, in_after: Size }
 
-      if @after.get(in_after + lookahead) is some(later) {
-        later_first = Int(later.key) % pairs.input_limit * @length + start
-        for lane in 0..=width by samples_per_line { @samples.prefetch(later_first + lane) }
-      }
+// Merges an output's parts of the two lists. A crosspoint that's in only one is off in the other.
+inline fn Block.add_sources<width>(
+  self,
+  output: Size,
+  start: Size,
+  shares: [F32; width],
+  edit merge: Merge,
+) -> [F32; width] {
+  proved require output < @output_count and start + width <= @length
+  proved require @is_sound() and @is_merged_to(merge, output * pairs.input_limit)
+  proved require every lane in 0..width { identical(shares[lane], @share(start + lane)) }
+  claim @is_merged_to(merge, (output + 1) * pairs.input_limit)
+  claim every lane in 0..width {
+    identical(result[lane], @sum(output, start + lane, @input_count))
+  }
 
-      first = key % pairs.input_limit * @length + start
-      source = @samples[first..first + width]
-      for lane in 0..width {
-        sums[lane] += finite_or_zero(source[lane]) * faded(from, to, shares[lane])
-      }
+  claim never panics
+  claim terminates
+
+  var sums = [F32(0); width]
+  spec var added = 0
+  loop {
+    invariant 0 <= added <= @input_count
+      and @is_merged_to(merge, output * pairs.input_limit + added)
+    invariant every lane in 0..width { identical(sums[lane], @sum(output, start + lane, added)) }
+    decreases @input_count - added
+
+    (old_key, old_gain) = head(@before, merge.in_before)
+    (new_key, new_gain) = head(@after, merge.in_after)
+    key = min(old_key, new_key)
+    prove every lane in 0..width {
+      identical(
+        sums[lane],
+        @sum(output, start + lane, min(key - output * pairs.input_limit, @input_count)),
+      )
+    } by {
+      gap_adds_nothing(
+        self,
+        merge,
+        output,
+        start + lane,
+        added,
+        min(key - output * pairs.input_limit, @input_count),
+      )
     }
 
-    first = output * @length + start
-    edit strip = places[first..first + width]
-    for lane in 0..width { strip[lane] = finite_or_zero(sums[lane]) }
+    if key / pairs.input_limit != output { return sums }
+
+    from = gain_if(old_key == key, old_gain)
+    to = gain_if(new_key == key, new_gain)
+    input = key % pairs.input_limit
+    prove input < @input_count and key == output * pairs.input_limit + input
+    prove identical(from, gain_in(@before, input, output))
+      and identical(to, gain_in(@after, input, output))
+    prove @is_source(input, output)
+    merge.in_before += Int(old_key == key)
+    merge.in_after += Int(new_key == key)
+
+    if @after.get(merge.in_after + lookahead) is some(later) {
+      later_first = Int(later.key) % pairs.input_limit * @length + start
+      for lane in 0..=width by samples_per_line { @samples.prefetch(later_first + lane) }
+    }
+
+    first = input * @length + start
+    add_source<width>(edit sums, @samples[first..first + width], from, to, shares)
+    spec added = input + 1
   }
+}
+
+inline fn add_source<width>(
+  edit sums: [F32; width],
+  source: [F32],
+  from: F32,
+  to: F32,
+  shares: [F32; width],
+) {
+  require source.size == width
+  claim every lane in 0..width {
+    identical(
+      sums[lane],
+      (old sums)[lane] + finite_or_zero(source[lane]) * faded(from, to, shares[lane]),
+    )
+  }
+
+  for lane in 0..width {
+    sums[lane] += finite_or_zero(source[lane]) * faded(from, to, shares[lane])
+  }
+}
+
+inline fn write_strip<width>(sums: [F32; width], edit strip: [F32]) {
+  require strip.size == width
+  claim every lane in 0..width { identical(strip[lane], finite_or_zero(sums[lane])) }
+
+  for lane in 0..width { strip[lane] = finite_or_zero(sums[lane]) }
 }
 
 // Returns an entry's key and gain. Past the end of the list, the key is above all real ones.
@@ -95,6 +198,8 @@ inline fn head(entries: [Entry], at: Size) -> (Size, F16) {
 
 // This chooses between bits so as not to branch, as a crossfade makes the choice unpredictable.
 inline fn gain_if(is_live: Bool, gain: F16) -> F32 {
+  claim identical(result, (if is_live { gain } else { off }).to_f32())
+
   F16.from_bits(if is_live { gain.bits() } else { 0 }).to_f32()
 }
 

@@ -340,3 +340,15 @@ proof fn moving_back_moves_gap(before: Slots, after: Slots, gap: Int, next: Int)
     after.slot_of(key) == if key == before.keys[next] { gap } else { before.slot_of(key) }
   }
 }
+
+// Each entry passes one of two opposite tests.
+pub proof fn counts_add_up(slots: Slots, test: fn(u32) -> Bool, opposite: fn(u32) -> Bool) {
+  require slots.is_sound(), every key: u32 { test(key) != opposite(key) }
+  claim slots.count_where(test) + slots.count_where(opposite) == slots.taken
+
+  prove every end in 0..=slots.count {
+    range_list(0, end).count(slot => slots.is_taken(slot) and test(slots.keys[slot]))
+        + range_list(0, end).count(slot => slots.is_taken(slot) and opposite(slots.keys[slot]))
+      == slots.gains[..end].count(gain => gain != off)
+  }
+}

@@ -1,0 +1,167 @@
+// What a block should sound like, and the lemmas that show that it does. None of this is compiled.
+
+part of mixing
+
+// An output's sample at an index, counted from 0.
+pub spec fn Block.heard(self, output: Int, at: Int) -> F32 {
+  require 0 <= at < @length
+
+  sum = @sum(output, at, @input_count)
+  if sum.is_finite() { sum } else { 0.0 }
+}
+
+// The sum of an output's sources among the first few inputs, in order of input.
+spec fn Block.sum(self, output: Int, at: Int, inputs: Int) -> F32 {
+  require 0 <= at < @length, 0 <= inputs <= @input_count
+  decreases inputs
+
+  if inputs == 0 { return 0.0 }
+  input = inputs - 1
+  if not @is_source(input, output) { return @sum(output, at, input) }
+
+  sample = @sample(input, at)
+  @sum(output, at, input)
+    + (if sample.is_finite() { sample } else { 0.0 }) * @gain(input, output, at)
+}
+
+pub spec fn Block.sample(self, input: Int, at: Int) -> F32 {
+  require 0 <= at < @length, 0 <= input < @input_count
+
+  @samples[input * @length + at]
+}
+
+pub spec fn Block.is_source(self, input: Int, output: Int) -> Bool {
+  gain_in(@before, input, output) != 0.0 or gain_in(@after, input, output) != 0.0
+}
+
+// A crosspoint's gain at one sample.
+spec fn Block.gain(self, input: Int, output: Int, at: Int) -> F32 {
+  require 0 <= at < @length
+
+  (from, to) = (gain_in(@before, input, output), gain_in(@after, input, output))
+  to + (from - to) * @share(at)
+}
+
+spec fn Block.share(self, at: Int) -> F32 {
+  require 0 <= at < @length
+
+  F32(@length - (at + 1)) / F32(@length)
+}
+
+// The gain that a list has for a crosspoint, or zero if it has none.
+pub spec fn gain_in(entries: [Entry], input: Int, output: Int) -> F32 {
+  at = index_of(entries, output * pairs.input_limit + input)
+  (if at < entries.size { entries[at].gain } else { off }).to_f32()
+}
+
+// Where a list has a key, or else its size.
+spec fn index_of(entries: [Entry], key: Int) -> Int {
+  opaque
+
+  claim result == entries.size or (0 <= result < entries.size and entries[result].key == key)
+  claim every at in 0..entries.size {
+    if entries[at].key == key { result < entries.size }
+  }
+
+  entries.find_where(entry => entry.key == key) else entries.size
+}
+
+// Whether a list is in order, and has only live crosspoints between these ports.
+pub spec fn is_scene(entries: [Entry], input_count: Int, output_count: Int) -> Bool {
+  is_in_order(entries) and every entry in entries {
+    Int(entry.key) % pairs.input_limit < input_count
+      and Int(entry.key) / pairs.input_limit < output_count
+      and entry.gain.to_f32() != 0.0
+      and entry.gain.to_f32().is_finite()
+  }
+}
+
+pub spec fn Block.is_sound(self) -> Bool {
+  is_scene(@before, @input_count, @output_count) and is_scene(@after, @input_count, @output_count)
+}
+
+// Whether the first `end` samples of every output are right.
+pub spec fn Block.is_mixed(self, places: [F32], end: Int) -> Bool {
+  every output in 0..@output_count { @is_output_mixed(places, output, end) }
+}
+
+spec fn Block.is_output_mixed(self, places: [F32], output: Int, end: Int) -> Bool {
+  places.size == @output_count * @length
+    and 0 <= output < @output_count
+    and end <= @length
+    and every at in 0..end { identical(places[output * @length + at], @heard(output, at)) }
+}
+
+// Whether just the entries with lower keys than this one have been read.
+spec fn Block.is_merged_to(self, merge: Merge, key: Int) -> Bool {
+  is_split(@before, merge.in_before, key) and is_split(@after, merge.in_after, key)
+}
+
+spec fn is_split(entries: [Entry], split: Int, key: Int) -> Bool {
+  0 <= split <= entries.size
+    and every at in 0..entries.size { (entries[at].key < key) == (at < split) }
+}
+
+// The inputs that the merge skips aren't sources.
+proof fn gap_adds_nothing(block: Block, merge: Merge, output: Int, at: Int, from: Int, to: Int) {
+  require 0 <= at < block.length, 0 <= from <= to <= block.input_count
+  require block.is_merged_to(merge, output * pairs.input_limit + from)
+  require block.is_merged_to(merge, output * pairs.input_limit + to)
+  decreases to - from
+  claim identical(block.sum(output, at, to), block.sum(output, at, from))
+
+  if from < to {
+    gains.off_is_zero()
+    gap_adds_nothing(block, merge, output, at, from, to - 1)
+    prove not block.is_source(to - 1, output)
+  }
+}
+
+// Writing one output's strip leaves all other samples alone.
+proof fn strip_is_written(
+  block: Block,
+  before: [F32],
+  after: [F32],
+  output: Int,
+  start: Int,
+  width: Int,
+) {
+  spec first = output * block.length + start
+
+  require 0 <= output < block.output_count, 0 <= start <= start + width <= block.length
+  require before.size == block.output_count * block.length, after.size == before.size
+  require every place in 0..after.size {
+    if first <= place < first + width {
+      identical(after[place], block.heard(output, place - output * block.length))
+    } else {
+      identical(after[place], before[place])
+    }
+  }
+
+  require block.is_mixed(before, start)
+  require every done in 0..output { block.is_output_mixed(before, done, start + width) }
+
+  claim block.is_mixed(after, start)
+  claim every done in 0..=output { block.is_output_mixed(after, done, start + width) }
+
+  prove every other in 0..block.output_count {
+    block.is_output_mixed(after, other, if other <= output { start + width } else { start })
+  } by {
+    prove if other < output { (other + 1) * block.length <= output * block.length }
+    prove if other > output { (output + 1) * block.length <= other * block.length }
+    prove block.is_output_mixed(before, other, start)
+  }
+}
+
+// Every place is some output's sample.
+proof fn mix_is_finite(block: Block, places: [F32]) {
+  require block.is_mixed(places, block.length)
+  claim every place in places { place.is_finite() }
+
+  prove block.is_output_mixed(places, 0, block.length)
+  prove every place in 0..places.size { places[place].is_finite() } by {
+    (output, at) = (place / block.length, place % block.length)
+    prove place == output * block.length + at and 0 <= output < block.output_count
+    prove identical(places[output * block.length + at], block.heard(output, at))
+  }
+}
