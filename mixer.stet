@@ -245,3 +245,60 @@ spec fn Mixer.block_after(self, before: Mixer, samples: [F32]) -> Block {
 pub spec fn GainTable.count_outside(self, input_count: PortCount, output_count: PortCount) -> Int {
   @slots.count_where(key => not has_ports(key, input_count, output_count))
 }
+
+// An output's sample depends on that output's gains and its sources' samples, and on nothing else.
+// So no other input leaks into it, and it doesn't matter how the tables were made.
+pub proof fn only_gains_and_sources_matter(
+  before: Mixer,
+  after: Mixer,
+  samples: [F32],
+  other_before: Mixer,
+  other_after: Mixer,
+  other_samples: [F32],
+  output: Output,
+  at: Size,
+) {
+  spec n = samples.size / after.input_count
+
+  require samples.size <= 1 << 48, samples.size % after.input_count == 0, at < n
+  require other_after.input_count == after.input_count, other_samples.size == samples.size
+  require every input in 0..after.input_count {
+    (from, to) = (before.gain(Input(input), output), after.gain(Input(input), output))
+    other_before.gain(Input(input), output) == from
+      and other_after.gain(Input(input), output) == to
+      and if from != 0.0 or to != 0.0 {
+        identical(other_samples[input * n + at], samples[input * n + at])
+      }
+  }
+
+  claim identical(
+    after.heard(before, samples, Int(output), at),
+    other_after.heard(other_before, other_samples, Int(output), at),
+  )
+
+  mixing.like_sources_sound_alike(
+    after.block_after(before, samples),
+    other_after.block_after(other_before, other_samples),
+    Int(output),
+    at,
+  )
+}
+
+// Once all of an output's crosspoints have faded out, it's silent, whatever the inputs carry.
+pub proof fn no_source_is_silence(
+  before: Mixer,
+  after: Mixer,
+  samples: [F32],
+  output: Output,
+  at: Size,
+) {
+  require samples.size <= 1 << 48, samples.size % after.input_count == 0
+  require at < samples.size / after.input_count
+  require every input in 0..after.input_count {
+    before.gain(Input(input), output) == 0.0 and after.gain(Input(input), output) == 0.0
+  }
+
+  claim after.heard(before, samples, Int(output), at) == 0.0
+
+  mixing.no_source_is_silence(after.block_after(before, samples), Int(output), at)
+}

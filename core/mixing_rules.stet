@@ -165,3 +165,26 @@ proof fn mix_is_finite(block: Block, places: [F32]) {
     prove identical(places[output * block.length + at], block.heard(output, at))
   }
 }
+
+pub proof fn like_sources_sound_alike(a: Block, b: Block, output: Int, at: Int) {
+  require a.input_count == b.input_count, a.length == b.length, 0 <= at < a.length
+  require every input in 0..a.input_count {
+    identical(gain_in(a.before, input, output), gain_in(b.before, input, output))
+      and identical(gain_in(a.after, input, output), gain_in(b.after, input, output))
+      and if a.is_source(input, output) { identical(a.sample(input, at), b.sample(input, at)) }
+  }
+
+  claim identical(a.heard(output, at), b.heard(output, at))
+
+  prove every inputs in 0..=a.input_count {
+    identical(a.sum(output, at, inputs), b.sum(output, at, inputs))
+  }
+}
+
+pub proof fn no_source_is_silence(block: Block, output: Int, at: Int) {
+  require 0 <= at < block.length
+  require every input in 0..block.input_count { not block.is_source(input, output) }
+  claim block.heard(output, at) == 0.0
+
+  prove every inputs in 0..=block.input_count { block.sum(output, at, inputs) == 0.0 }
+}
