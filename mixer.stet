@@ -118,6 +118,14 @@ pub fn Mixer.mix(edit self, matrix: GainTable, samples: [F32], edit places: [F32
   claim never panics
   claim terminates
 
+  // A step is about one pass of a loop. The room isn't in this, and nor is inputs times outputs.
+  spec ports = old @input_count + old @output_count
+  claim cost.steps()
+    <= 20 * n * (ports + (old self).sounding_count() + @sounding_count())
+      + 5 * matrix.slot_count()
+      + 4 * ports
+      + 20
+
   length = samples.size / @input_count
   if samples.size != @input_count * length or places.size != @output_count.checked_mul(length) {
     fail WrongSize {}
@@ -168,7 +176,7 @@ fn GainTable.copy_scene(
   }
 
   claim never panics
-  claim terminates
+  claim cost.steps() <= 5 * @slot_count() + 4 * cursors.size + 15
 
   count = @slots.copy_entries_where(edit scene, key => has_ports(key, input_count, output_count))
   proof slots.counts_add_up(
@@ -218,6 +226,9 @@ pub spec fn Mixer.gain(self, input: Input, output: Output) -> F32 {
 
   mixing.gain_in(@held[..@held_count], Int(input), Int(output))
 }
+
+// How many of those gains aren't zero.
+pub spec fn Mixer.sounding_count(self) -> Int { @held_count }
 
 // An output's sample, in a block that fades from the gains of `before` to this mixer's.
 // core/mixing_rules.stet has the arithmetic.

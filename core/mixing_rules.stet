@@ -92,6 +92,11 @@ spec fn Block.is_output_mixed(self, places: [F32], output: Int, end: Int) -> Boo
     and every at in 0..end { identical(places[output * @length + at], @heard(output, at)) }
 }
 
+// The outputs and entries that a strip goes through.
+pub spec fn Block.pass_size(self) -> Int { @output_count + @before.size + @after.size }
+
+spec fn Merge.read(self) -> Int { @in_before + @in_after }
+
 // Whether just the entries with lower keys than this one have been read.
 spec fn Block.is_merged_to(self, merge: Merge, key: Int) -> Bool {
   is_split(@before, merge.in_before, key) and is_split(@after, merge.in_after, key)
