@@ -52,7 +52,6 @@ pub fn Mixer.new(input_count: PortCount, output_count: PortCount, room: Size) ->
   claim never panics
   claim terminates
 
-  proof gains.off_is_zero()
   blank = Entry { key: 0, gain: gains.off }
   Mixer {
     input_count,

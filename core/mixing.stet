@@ -57,12 +57,7 @@ fn Block.mix_in_strips<width>(self, edit places: [F32]) {
   claim never panics
   claim cost.steps() <= 20 * @length * @pass_size()
 
-  for start in 0..@length by width {
-    invariant @is_mixed(places, min(start, @length))
-    invariant cost.steps() <= 10 * start * @pass_size()
-
-    @mix_strip<width>(min(start, @length - width), edit places)
-  }
+  for start in 0..@length by width { @mix_strip<width>(min(start, @length - width), edit places) }
 }
 
 // Each sample has a lane to itself, so the width doesn't change its value.
@@ -74,24 +69,19 @@ simd fn Block.mix_strip<width>(self, start: Size, edit places: [F32]) {
   claim cost.steps() <= 9 * width * @pass_size()
 
   var shares = [F32(0); width]
-  for lane in 0..width {
-    invariant every done in 0..lane { identical(shares[done], @share(start + done)) }
-
-    shares[lane] = share_to_go(start + lane, @length)
-  }
+  for lane in 0..width { shares[lane] = share_to_go(start + lane, @length) }
 
   var merge = Merge { in_before: 0, in_after: 0 }
   for output in 0..@output_count {
+    // The merge has reached this output's first key.
     invariant @is_merged_to(merge, output * pairs.input_limit)
     invariant @is_mixed(places, start)
     invariant cost.steps() <= 7 * width * (output + merge.read()) + 2 * width
     invariant every done in 0..output { @is_output_mixed(places, done, start + width) }
 
     sums = @add_sources<width>(output, start, shares, edit merge)
-    spec places_before = places
     first = output * @length + start
     write_strip<width>(sums, edit places[first..first + width])
-    proof strip_is_written(self, places_before, places, output, start, width)
   }
 }
 
@@ -124,27 +114,17 @@ inline fn Block.add_sources<width>(
     invariant 0 <= added <= @input_count
       and @is_merged_to(merge, output * pairs.input_limit + added)
     invariant every lane in 0..width { identical(sums[lane], @sum(output, start + lane, added)) }
-    invariant merge.read() >= (old merge).read()
     invariant cost.steps() <= 4 * width * (merge.read() - (old merge).read()) + width
     decreases @input_count - added
 
     (old_key, old_gain) = head(@before, merge.in_before)
     (new_key, new_gain) = head(@after, merge.in_after)
     key = min(old_key, new_key)
-    prove every lane in 0..width {
-      identical(
-        sums[lane],
-        @sum(output, start + lane, min(key - output * pairs.input_limit, @input_count)),
-      )
-    } by {
-      gap_adds_nothing(
-        self,
-        merge,
-        output,
-        start + lane,
-        added,
-        min(key - output * pairs.input_limit, @input_count),
-      )
+
+    // No input from `added` up to `reached` is a source.
+    spec reached = min(key - output * pairs.input_limit, @input_count)
+    prove every lane in 0..width { identical(sums[lane], @sum(output, start + lane, reached)) } by {
+      gap_adds_nothing(self, merge, output, start + lane, added, reached)
     }
 
     if key / pairs.input_limit != output { return sums }
@@ -152,10 +132,6 @@ inline fn Block.add_sources<width>(
     from = gain_if(old_key == key, old_gain)
     to = gain_if(new_key == key, new_gain)
     input = key % pairs.input_limit
-    prove input < @input_count and key == output * pairs.input_limit + input
-    prove identical(from, gain_in(@before, input, output))
-      and identical(to, gain_in(@after, input, output))
-    prove @is_source(input, output)
     merge.in_before += Int(old_key == key)
     merge.in_after += Int(new_key == key)
 

@@ -118,43 +118,6 @@ proof fn gap_adds_nothing(block: Block, merge: Merge, output: Int, at: Int, from
   if from < to {
     gains.off_is_zero()
     gap_adds_nothing(block, merge, output, at, from, to - 1)
-    prove not block.is_source(to - 1, output)
-  }
-}
-
-// Writing one output's strip leaves all other samples alone.
-proof fn strip_is_written(
-  block: Block,
-  before: [F32],
-  after: [F32],
-  output: Int,
-  start: Int,
-  width: Int,
-) {
-  spec first = output * block.length + start
-
-  require 0 <= output < block.output_count, 0 <= start <= start + width <= block.length
-  require before.size == block.output_count * block.length, after.size == before.size
-  require every place in 0..after.size {
-    if first <= place < first + width {
-      identical(after[place], block.heard(output, place - output * block.length))
-    } else {
-      identical(after[place], before[place])
-    }
-  }
-
-  require block.is_mixed(before, start)
-  require every done in 0..output { block.is_output_mixed(before, done, start + width) }
-
-  claim block.is_mixed(after, start)
-  claim every done in 0..=output { block.is_output_mixed(after, done, start + width) }
-
-  prove every other in 0..block.output_count {
-    block.is_output_mixed(after, other, if other <= output { start + width } else { start })
-  } by {
-    prove if other < output { (other + 1) * block.length <= output * block.length }
-    prove if other > output { (output + 1) * block.length <= other * block.length }
-    prove block.is_output_mixed(before, other, start)
   }
 }
 
@@ -163,10 +126,8 @@ proof fn mix_is_finite(block: Block, places: [F32]) {
   require block.is_mixed(places, block.length)
   claim every place in places { place.is_finite() }
 
-  prove block.is_output_mixed(places, 0, block.length)
   prove every place in 0..places.size { places[place].is_finite() } by {
     (output, at) = (place / block.length, place % block.length)
-    prove place == output * block.length + at and 0 <= output < block.output_count
     prove identical(places[output * block.length + at], block.heard(output, at))
   }
 }
@@ -180,16 +141,10 @@ pub proof fn like_sources_sound_alike(a: Block, b: Block, output: Int, at: Int) 
   }
 
   claim identical(a.heard(output, at), b.heard(output, at))
-
-  prove every inputs in 0..=a.input_count {
-    identical(a.sum(output, at, inputs), b.sum(output, at, inputs))
-  }
 }
 
 pub proof fn no_source_is_silence(block: Block, output: Int, at: Int) {
   require 0 <= at < block.length
   require every input in 0..block.input_count { not block.is_source(input, output) }
   claim block.heard(output, at) == 0.0
-
-  prove every inputs in 0..=block.input_count { block.sum(output, at, inputs) == 0.0 }
 }

@@ -222,8 +222,6 @@ pub fn Slots.copy_entries_where(self, edit into: [Entry], is_wanted: pure fn(u32
       }
     }
 
-    invariant into[..copied].all_distinct(entry => entry.key)
-
     prove if copied == into.size {
       every later in slot..@count { not @is_taken(later) }
     }

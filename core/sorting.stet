@@ -65,7 +65,6 @@ inline fn sort_by_port(from: [Entry], edit to: [Entry], edit cursors: [Size], si
     prove cursors[port(entry, side)] == place_of(from, side, at)
     prove every earlier in 0..at { place_of(from, side, earlier) != place_of(from, side, at) } by {
       places_are_in_order(from, side, earlier, at)
-      places_are_in_order(from, side, at, earlier)
     }
 
     if from.get(at + lookahead) is some(later) { to.prefetch(cursors[port(later, side)]) }
@@ -94,16 +93,7 @@ inline fn find_starts(entries: [Entry], edit cursors: [Size], side: Side) {
   var start: Size = 0
   for number in 0..cursors.size {
     invariant start == count_below(entries, side, number)
-    invariant every other in 0..cursors.size {
-      cursors[other]
-        == if other < number {
-          count_below(entries, side, other)
-        } else {
-          count_at(entries, side, other, entries.size)
-        }
-    }
 
-    proof below_next(entries, side, number)
     count = cursors[number]
     cursors[number] = start
     start += count

@@ -53,17 +53,9 @@ spec fn origin_of(entries: [Entry], side: Side, place: Int) -> Int {
   range_list(0, entries.size).find_where(at => place_of(entries, side, at) == place) else 0
 }
 
-proof fn count_at_is_count(entries: [Entry], side: Side, number: Int, end: Int) {
-  require 0 <= end <= entries.size
-  claim count_at(entries, side, number, end)
-    == entries[..end].count(entry => port(entry, side) == number)
-}
-
 proof fn below_next(entries: [Entry], side: Side, number: Int) {
   claim count_below(entries, side, number + 1)
     == count_below(entries, side, number) + count_at(entries, side, number, entries.size)
-
-  count_at_is_count(entries, side, number, entries.size)
 }
 
 proof fn count_grows(entries: [Entry], side: Side, number: Int, earlier: Int, later: Int) {
@@ -80,11 +72,7 @@ proof fn places_are_in_order(entries: [Entry], side: Side, a: Int, b: Int) {
     place_of(entries, side, a) < place_of(entries, side, b)
   }
 
-  if port_a < port_b {
-    prove count_below(entries, side, port_a + 1) <= count_below(entries, side, port_b)
-  } else if a < b {
-    count_grows(entries, side, port_a, a + 1, b)
-  }
+  if port_a == port_b and a < b { count_grows(entries, side, port_a, a + 1, b) }
 }
 
 // Each place that belongs to a port below `limit` gets an entry.
@@ -96,7 +84,6 @@ proof fn place_is_filled(entries: [Entry], side: Side, place: Int, limit: Int) {
   if place < count_below(entries, side, limit - 1) {
     place_is_filled(entries, side, place, limit - 1)
   } else {
-    below_next(entries, side, limit - 1)
     ports_place_is_filled(entries, side, place, limit - 1, entries.size)
   }
 }
@@ -136,7 +123,5 @@ proof fn two_passes_sort(first: [Entry], middle: [Entry], last: [Entry]) {
     places_are_in_order(middle, :output, b, a)
     (first_a, first_b) = (origin_of(first, :input, a), origin_of(first, :input, b))
     places_are_in_order(first, :input, first_b, first_a)
-    prove last[earlier] == first[first_a] and last[later] == first[first_b]
-    prove first[first_a].key != first[first_b].key
   }
 }
