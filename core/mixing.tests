@@ -41,6 +41,23 @@ test "a fade ends exactly on the new gain, and stays close to the line without t
   }
 }
 
+test "every gain is exact at the end of a fade, and at every sample while it stays" {
+  live = List
+    .filled_by(65_536, bits => F16.from_bits(u16(bits)).to_f32())
+    .filter(gain => gain.is_finite() and gain != 0.0)
+  after = List.filled_by(live.size, output => entry(0, Output(output), live[output]))
+  from = F16.from_f32(each(awkward_gains[1], awkward_gains[6]))
+  before = after.map(each => Entry { ..each, gain: from })
+
+  samples = [F32(1); 3]
+  var places = List.filled(live.size * 3, F32(9))
+  block = Block { input_count: 1, output_count: live.size, length: 3, before, after, samples }
+  block.mix(edit places)
+  for output, gain in live { expect places[output * 3 + 2] == gain }
+  Block { ..block, before: after }.mix(edit places)
+  for at, place in places { expect place == live[at / 3] }
+}
+
 test "sources that come, go and stay each reach their own output" {
   before = [entry(0, 0, 1.0), entry(2, 0, 1.0), entry(1, 3, 1.0)]
   after = [entry(1, 0, 1.0), entry(2, 0, 1.0), entry(0, 2, 1.0)]
