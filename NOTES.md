@@ -4,6 +4,9 @@
 - **What does a block of no samples report?** It's only said to change nothing. It reports what a
   longer block would: no room, or how many crosspoints are left out. So a table can be tried on a
   mixer without being heard.
+- **May a subnormal sample count as silence?** Only a NaN or an infinity is said to, so subnormals are
+  mixed exactly. A block full of them, as from fading reverb tails, takes ten times as long and misses
+  its millisecond, unless the host has the processor flush them to zero.
 
 ## Rules that must always hold
 1. Audio never goes to the wrong port: a packed pair unpacks to exactly the input and output that it
@@ -25,23 +28,10 @@
 11. Mixing never allocates, frees, panics or hangs, and never puts out a NaN or an infinity.
 
 ## Other rules
-The owner has decided these.
+These were open questions, and the owner has decided them.
 - There are 65,536 inputs and 65,536 outputs. A table isn't told the size of its own matrix.
 - A table never grows by itself. A full one refuses a new crosspoint.
 - A gain that rounds to zero in 16 bits turns its crosspoint off. A NaN, or a gain that rounds to
   infinity, is refused.
 - Every slot can be used, though a full table is slow.
 - A page fault isn't an allocation.
-
-These are the mixer's.
-- It has from 1 to 65,536 inputs and outputs, and room for a number of live crosspoints. Those that
-  are fading out don't count against the room. Its gains start at zero.
-- An output sample starts at zero, and each source's sample times its gain is added, in order of
-  input, with each product and sum rounded to 32 bits.
-- A gain that has changed since the last block moves in a straight line, and the block's last sample
-  has exactly the new one.
-- If the table has more live crosspoints than the room, the last block's gains are held. Otherwise a
-  crosspoint with a port that the mixer doesn't have is left out. The call reports either.
-- An input sample that isn't finite is silence, and an output sample that overflows is zero.
-- Samples or places of the wrong size are refused. Neither that nor an empty block changes anything.
-- Neither a block's work nor the mixer's memory grows with inputs times outputs.

@@ -2,7 +2,8 @@
 A Stet package that stores the gains of an audio matrix with thousands of inputs and outputs, in
 which almost every crosspoint is off. It keeps only the nonzero gains, as 16-bit floats, in a hash
 table keyed by SipHash of the packed pair of ports. 65,536 live crosspoints take 768 KiB, where a
-full 4,096 by 4,096 grid of 16-bit floats would take 32 MiB.
+full 4,096 by 4,096 grid of 16-bit floats would take 32 MiB. Its [mixer](#mixing) plays blocks of
+audio from a table, without clicks.
 
 Add it to a program with `stet add PATH_TO_THIS_FOLDER audio/crosspoint`, and then:
 
@@ -24,7 +25,7 @@ fn main() {
 }
 ```
 
-[demo/main.stet](demo/main.stet) mixes and displays an output. Build it with
+[demo/main.stet](demo/main.stet) mixes blocks and displays an output. Build it with
 `stet build demo/main.stet -o tmp/demo`, and run `tmp/demo`.
 
 | Call | What it does | Allocates |
@@ -37,6 +38,8 @@ fn main() {
 | `live_crosspoints(output)` | Lists the output's live crosspoints, in order of input. | Yes |
 | `resized(slot_count)` | Returns a copy with another number of slots. Fails with `:full` if they're too few. | Yes |
 | `live_count()`, `slot_count()` | Say how full the table is. | No |
+| `Mixer(input_count, output_count, room)` | Makes a mixer whose gains are all zero. It has from 1 to 65,536 ports each way, and takes tables with up to `room` live crosspoints. | Yes |
+| `mixer.mix(matrix, samples, edit places)` | Mixes a block, and reports how much of the table it used. Fails with `WrongSize`. | No |
 
 Ports run from 0 to 65,535. `Input` and `Output` are distinct types, so two variables can't be passed
 in the wrong order. Make one with `Input(n)`, or with `Input.of(n)`, which returns none if `n` is out
@@ -45,7 +48,59 @@ of range.
 A gain is a linear factor, and may be negative. One whose size is at most 2^-25 (about -150 dB) rounds
 to zero. A NaN, or one whose size is 65,520 or more, is invalid.
 
+## Mixing
+Make a `Mixer` outside the audio callback, and call `mix` inside it.
+
+```stet
+import audio/crosspoint { GainTable, Mixer, slots_for }
+
+fn main() {
+  var matrix = GainTable(slots_for(1000), Random.bytes(16))
+  matrix.set(2, 0, 0.5)
+
+  // There are 3 inputs and 2 outputs, with 4 samples each, and room for 1,000 live crosspoints.
+  var mixer = Mixer(3, 2, 1000)
+  samples: [F32; 12] = [1.0, 1.0, 1.0, 1.0, 5.0, 5.0, 5.0, 5.0, 8.0, 8.0, 8.0, 8.0]
+  var places = [F32(0); 8]
+
+  match mixer.mix(matrix, samples, edit places) {
+    :complete => Console.print("{places}")  // [1, 2, 3, 4, 0, 0, 0, 0]
+    :left_out(count) => Log.line("{count} crosspoints have ports that the mixer lacks")
+    :no_room => Log.line("too many crosspoints, so the gains were held")
+  }
+}
+```
+
+`samples` has n samples for input 0, then n for input 1, and so on. `places` has n for each output in
+the same way, and every one is overwritten. The table and n may differ from block to block.
+
+An output sample starts at zero, and each source's sample times its gain is added, in order of input.
+Each product and each sum is rounded to 32 bits.
+
+**Fades.** Each gain moves in a straight line, from where the last block ended (`old`) to the table's
+(`new`). At sample k, counted from 1, it's
+
+    new + (old - new) * ((n - k) / n)
+
+The whole numbers n - k and n become 32-bit floats, which is exact up to 2^24. The division, the
+subtraction of the gains, the product and the sum are each rounded to the nearest 32-bit float, and
+none is fused. So the last sample has exactly the new gain, as does every sample if the gain hasn't
+changed. In between, it's off the line by at most 5e-7 times the larger gain's size.
+
+A new crosspoint fades in, a cleared one fades out, and another table gives a crossfade. Those that
+are fading out don't count against the room.
+
+| If | Then |
+|-|-|
+| The table has more live crosspoints than the room | The last block's gains are held, even those that you've since cleared. It reports `:no_room`. |
+| Otherwise, some have a port that the mixer lacks | They're left out. It reports `:left_out(count)`. |
+| An input sample is a NaN or an infinity | It counts as silence. |
+| An output sample's arithmetic overflows | It's zero. |
+| `samples` and `places` don't have the same whole n | It fails with `WrongSize`, and nothing changes. |
+| n is 0 | Nothing changes. It reports what a longer block would. |
+
 ## Speed
+### The table
 A table never grows by itself, and works until its last slot is taken. But it slows down as it gets
 close, so size it with `slots_for`. These are rough times from [bench/main.stet](bench/main.stet), on
 a 2.1 GHz Xeon with AVX2, for a table of 131,072 slots.
@@ -64,8 +119,39 @@ The system may not map a table's memory until it's first used. So the early call
 table can take page faults, even those that don't allocate: about 400 in all for a table of this size.
 If your audio thread mustn't take any, have the host lock its memory, as `mlockall` does.
 
+### The mixer
+These are median times for a block, from [bench/mixer.stet](bench/mixer.stet), on a 2.0 GHz Xeon with
+AVX-512. The sources are picked at random, and the table is half full. In the last column, each block
+is a crossfade to other crosspoints, so twice as many are sounding.
+
+| Ports each way | Sources on each | Samples | Lasts, at 48 kHz | Steady | Every gain changing | Every source replaced |
+|-:|-:|-:|-:|-:|-:|-:|
+| **4,096** | **8** | **48** | **1 ms** | **0.63 ms** | **0.63 ms** | **0.92 ms** |
+| The same, with only AVX2 | | | 1 ms | 0.70 ms | 0.70 ms | 1.15 ms |
+| 4,096 | 8 | 16 | 0.33 ms | 0.56 ms | 0.56 ms | 0.80 ms |
+| 4,096 | 8 | 64 | 1.3 ms | 0.63 ms | 0.63 ms | 0.96 ms |
+| 4,096 | 8 | 256 | 5.3 ms | 2.6 ms | 2.7 ms | 5.1 ms |
+| 4,096 | 8 | 1,024 | 21 ms | 16 ms | 17 ms | 26 ms |
+| 65,536 | 1 | 48 | 1 ms | 4.0 ms | 4.5 ms | 6.7 ms |
+
+That machine is a shared virtual one. In its busy spells the medians were up to 1.8 times these, and
+in the first row about one block in a hundred took 1.1 ms, or 1.7 ms in the last column. So time your
+own, on a core that the audio has to itself.
+
+- Each block reads every slot, at about 1.3 ns each, and sorts the live crosspoints. That's about half
+  of the first row's time. So don't make a table much larger than `slots_for` says.
+- Subnormal samples, which are those below about 1e-38, are slow on this processor. A block with
+  nothing else took 6.4 ms. A host can avoid that with the processor's flush-to-zero mode, which makes
+  such values zero. Set it the same way on the main and the standby, or their bits can differ.
+
+A mixer takes 18 bytes for each crosspoint of its room, and 8 for each input or each output, whichever
+are more. That's 608 KiB for the first row's router, and 1.6 MiB for the last row's, besides the table
+and your samples. Like a new table, a new mixer can take page faults.
+
 ## What's proved
 These hold for every table size and every secret.
+
+### The table
 - Unpacking a packed pair gives back exactly its input and output, for all ports below the limits.
 - In a table of 2^k slots, the first 2^k probes from any slot visit every slot exactly once.
 - A new table reads as zero everywhere. After `set`, the crosspoint reads as the rounded gain, and
@@ -80,7 +166,6 @@ These hold for every table size and every secret.
 - `resized` keeps every gain, and fails only if there would be fewer slots than live crosspoints.
 - A table hashes with all 16 bytes of the secret that it was given. `set`, `clear` and `resized`
   keep that secret.
-- No call in the table above panics or hangs, if its arguments are valid and memory doesn't run out.
 - A read stops at the first slot that shows whether the crosspoint is there. If it has to pass n slots
   to get there, it compares at most n / 8 + 1 windows of eight slots, and probes at most n + 1 single
   ones. Even in a full table, n is at most one more than the farthest that any entry is from its home
@@ -90,14 +175,34 @@ These hold for every table size and every secret.
 - Besides its quick pass over the whole table, `live_crosspoints` reads at most 64 single slots for
   each crosspoint that it lists.
 
+### The mixer
+- Every output sample is, bit for bit, the sum of that output's sources that's described under Mixing,
+  by the formula for fades. It's never a NaN or an infinity.
+- A new mixer's gains are zero, and a block ends on the table's gains for the ports that the mixer has.
+  If there's no room, or no sample, the gains stay as they were.
+- An output depends only on its own gains and its sources' samples. So no other input reaches it, and
+  the secret, the slot count and the order of changes make no difference.
+- A crosspoint whose gain is zero at both ends of a block isn't a source, and an output that has no
+  source is zero.
+- `mix` fails exactly when a size is wrong, and then changes neither the mixer nor the places.
+  Otherwise its report is right, and so is the number left out.
+- A block takes at most 20 × n × (ports + sounding) + 5 × slots + 4 × ports + 20 steps. A step is about
+  one pass of a loop, `ports` is inputs plus outputs, and `sounding` is the number of nonzero gains at
+  the block's start plus the number at its end.
+- The mixer's lists have one item for each crosspoint of its room, or for each port.
+
+### Both
+No call in the list of calls panics or hangs, if its arguments are valid and memory doesn't run out.
+
 The compiler also checks that the calls marked "No" above never allocate or free. It checks this
 package's own native build, so put `claim never allocates` and `claim never frees` on your audio
 callback too, as the demo does.
 
 ### Where the proofs stop
 - They take std's SipHash and its conversion to and from 16-bit floats as given.
-- The limits on work count windows, probes and single slots, and wouldn't see a loop that used none
-  of them. The times above are only measured, and so is the memory that a table takes.
+- They take the processor to be in its usual floating-point mode, without flush-to-zero.
+- The table's limits on work count windows, probes and single slots, and wouldn't see a loop that used
+  none of them. The times above are only measured, and so are the bytes that a table or a mixer takes.
 - They don't say that entries are close to their homes, which depends on the hash and on the secret
   staying secret. Nor do they limit the work of resizing, or of `set` and `clear` in a full table.
   In one that's nearly full, their limit can be most of the table.
@@ -109,11 +214,15 @@ callback too, as the demo does.
   patches close to their homes.
 - That all the work of `gain`, `set` and `clear` on an absent crosspoint stays small in a full table.
 - That it stays small on a live crosspoint too, in a half-full table.
+- That the formula for fades gives exactly the new gain at the last sample and when nothing changes,
+  and that it stays close to the line and never turns back.
 - That swapped ports don't compile.
 
 The tests also compare the table with a full grid, and run the built package with a million live
-crosspoints.
+crosspoints. They compare the mixer with one that goes through every crosspoint, and run the built
+mixer with 65,536 ports, and beside a standby.
 
 ### Checked at run time
-A call panics unless a secret has 16 bytes, a slot count is a power of two in range, and the number
-in `Input(n)` or `Output(n)` is a port. Each of those panics is tested.
+A call panics unless a secret has 16 bytes, a slot count is a power of two in range, the number in
+`Input(n)` or `Output(n)` is a port, a mixer has from 1 to 65,536 ports each way, and its room isn't
+negative. Each of those panics is tested.
