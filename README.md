@@ -186,9 +186,8 @@ These hold for every table size and every secret.
   source is zero.
 - `mix` fails exactly when a size is wrong, and then changes neither the mixer nor the places.
   Otherwise its report is right, and so is the number left out.
-- A block takes at most 20 × n × (ports + sounding) + 5 × slots + 4 × ports + 20 steps. A step is about
-  one pass of a loop, `ports` is inputs plus outputs, and `sounding` is the number of nonzero gains at
-  the block's start plus the number at its end.
+- A block looks for a next source at most n × (outputs + sounding) times, where `sounding` is the
+  number of nonzero gains at its start plus the number at its end.
 - The mixer's lists have one item for each crosspoint of its room, or for each port.
 
 ### Both
@@ -201,8 +200,9 @@ callback too, as the demo does.
 ### Where the proofs stop
 - They take std's SipHash and its conversion to and from 16-bit floats as given.
 - They take the processor to be in its usual floating-point mode, without flush-to-zero.
-- The table's limits on work count windows, probes and single slots, and wouldn't see a loop that used
-  none of them. The times above are only measured, and so are the bytes that a table or a mixer takes.
+- The limits on work count windows, probes, single slots and searches for a source, and wouldn't see a
+  loop that used none of them. The times above are only measured, and so are the bytes that a table or
+  a mixer takes.
 - They don't say that entries are close to their homes, which depends on the hash and on the secret
   staying secret. Nor do they limit the work of resizing, or of `set` and `clear` in a full table.
   In one that's nearly full, their limit can be most of the table.
@@ -216,6 +216,7 @@ callback too, as the demo does.
 - That it stays small on a live crosspoint too, in a half-full table.
 - That the formula for fades gives exactly the new gain at the last sample and when nothing changes,
   and that it stays close to the line and never turns back.
+- That all of a block's work, with its sorting, doesn't grow with inputs times outputs or unused room.
 - That swapped ports don't compile.
 
 The tests also compare the table with a full grid, and run the built package with a million live

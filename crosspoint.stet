@@ -8,7 +8,6 @@ pub module
 
 part mixer
 
-import cost
 import half { F16 }
 import ./core/gains
 import ./core/mixing { Block }

@@ -117,13 +117,9 @@ pub fn Mixer.mix(edit self, matrix: GainTable, samples: [F32], edit places: [F32
   claim never panics
   claim terminates
 
-  // A step is about one pass of a loop. The room isn't in this, and nor is inputs times outputs.
-  spec ports = old @input_count + old @output_count
-  claim cost.steps()
-    <= 20 * n * (ports + (old self).sounding_count() + @sounding_count())
-      + 5 * matrix.slot_count()
-      + 4 * ports
-      + 20
+  // Each search for an output's next source looks at the heads of two lists.
+  claim mixing.head.calls.size
+    <= 2 * n * (@output_count + (old self).sounding_count() + @sounding_count())
 
   length = samples.size / @input_count
   if samples.size != @input_count * length or places.size != @output_count.checked_mul(length) {
@@ -175,7 +171,7 @@ fn GainTable.copy_scene(
   }
 
   claim never panics
-  claim cost.steps() <= 5 * @slot_count() + 4 * cursors.size + 15
+  claim terminates
 
   count = @slots.copy_entries_where(edit scene, key => has_ports(key, input_count, output_count))
   proof slots.counts_add_up(

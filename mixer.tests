@@ -1,4 +1,5 @@
 import random
+import tasks
 
 const secret = [u8(7); 16]
 
@@ -111,6 +112,18 @@ test "a crosspoint that would be left out counts against the room, even in an em
 
 test "a wrong size says what was wrong" {
   expect "{WrongSize {}}" == "a block needs the same number of samples for every input and output"
+}
+
+// The claim only counts the searches for sources. A test's CPU time is counted in calls and loop
+// passes, so it sees all the work, on any machine. These blocks take under 10 ms.
+test "a block's work doesn't grow with inputs times outputs, or with unused room" {
+  var matrix = GainTable(2048, secret)
+  for port in 0..1024 { matrix.set(Input(port), Output(1023 - port), 1.0) }
+  roomy = Mixer(1024, 1024, 1 << 18)
+  tasks.isolated(limits: tasks.Limits { cpu: :total(20ms) }, () => {
+    var mixer = copy roomy
+    for _ in 0..20 { mixer.settle(matrix) }
+  })
 }
 
 // The plain version: a gain for every crosspoint, each read from the table and mixed in turn.

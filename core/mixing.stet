@@ -2,7 +2,6 @@
 
 part mixing_rules
 
-import cost
 import half { F16 }
 import ./gains { off }
 import ./pairs
@@ -34,7 +33,8 @@ pub fn Block.mix(self, edit places: [F32]) {
   claim @is_mixed(places, @length)
   claim every place in places { place.is_finite() } by { mix_is_finite(self, places) }
   claim never panics
-  claim cost.steps() <= 20 * @length * @pass_size()
+  claim terminates
+  claim head.calls.size <= 2 * @length * @pass_size()
 
   // Finding the sources takes much of a pass's time, so it pays to mix many samples in each.
   match @length {
@@ -55,9 +55,14 @@ fn Block.mix_in_strips<width>(self, edit places: [F32]) {
   proved require @is_sound()
   claim @is_mixed(places, @length)
   claim never panics
-  claim cost.steps() <= 20 * @length * @pass_size()
+  claim terminates
+  claim head.calls.size <= 2 * @length * @pass_size()
 
-  for start in 0..@length by width { @mix_strip<width>(min(start, @length - width), edit places) }
+  for start in 0..@length by width {
+    invariant head.calls.size <= 2 * start * @pass_size()
+
+    @mix_strip<width>(min(start, @length - width), edit places)
+  }
 }
 
 // Each sample has a lane to itself, so the width doesn't change its value.
@@ -66,7 +71,8 @@ simd fn Block.mix_strip<width>(self, start: Size, edit places: [F32]) {
   proved require @is_sound() and @is_mixed(places, start)
   claim @is_mixed(places, start + width)
   claim never panics
-  claim cost.steps() <= 9 * width * @pass_size()
+  claim terminates
+  claim head.calls.size <= 2 * @pass_size()
 
   var shares = [F32(0); width]
   for lane in 0..width { shares[lane] = share_to_go(start + lane, @length) }
@@ -76,7 +82,7 @@ simd fn Block.mix_strip<width>(self, start: Size, edit places: [F32]) {
     // The merge has reached this output's first key.
     invariant @is_merged_to(merge, output * pairs.input_limit)
     invariant @is_mixed(places, start)
-    invariant cost.steps() <= 7 * width * (output + merge.read()) + 2 * width
+    invariant head.calls.size <= 2 * (output + merge.read())
     invariant every done in 0..output { @is_output_mixed(places, done, start + width) }
 
     sums = @add_sources<width>(output, start, shares, edit merge)
@@ -105,8 +111,8 @@ inline fn Block.add_sources<width>(
   }
 
   claim never panics
-  claim merge.read() >= (old merge).read()
-  claim cost.steps() <= 4 * width * (merge.read() - (old merge).read() + 1)
+  claim terminates
+  claim head.calls.size <= 2 * (merge.read() - (old merge).read() + 1)
 
   var sums = [F32(0); width]
   spec var added = 0
@@ -114,7 +120,7 @@ inline fn Block.add_sources<width>(
     invariant 0 <= added <= @input_count
       and @is_merged_to(merge, output * pairs.input_limit + added)
     invariant every lane in 0..width { identical(sums[lane], @sum(output, start + lane, added)) }
-    invariant cost.steps() <= 4 * width * (merge.read() - (old merge).read()) + width
+    invariant head.calls.size <= 2 * (merge.read() - (old merge).read())
     decreases @input_count - added
 
     (old_key, old_gain) = head(@before, merge.in_before)

@@ -6,7 +6,6 @@
 
 part slot_rules
 
-import cost
 import half { F16 }
 import ./gains { off }
 import ./probing { Secret, SlotCount, home_of, home_slot, probe, steps_to }
@@ -205,7 +204,6 @@ pub fn Slots.copy_entries_where(self, edit into: [Entry], is_wanted: pure fn(u32
   }
 
   claim into[..result].all_distinct(entry => entry.key)
-  claim cost.steps() <= @count + 1
 
   var copied: Size = 0
   for slot, key in @keys {

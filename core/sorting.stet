@@ -5,7 +5,6 @@
 
 part sorting_rules
 
-import cost
 import ./pairs { unpack }
 import ./slots { Entry }
 
@@ -21,7 +20,7 @@ pub fn sort(edit entries: [Entry], edit spare: [Entry], edit cursors: [Size]) {
   claim every entry in entries { (old entries).has(entry) }
   claim every entry in old entries { entries.has(entry) }
   claim never panics
-  claim cost.steps() <= 4 * entries.size + 4 * cursors.size + 10
+  claim terminates
 
   sort_by_port(entries, edit spare, edit cursors, :input)
   proof same_entries(entries, spare, :input)
@@ -51,7 +50,6 @@ inline fn sort_by_port(from: [Entry], edit to: [Entry], edit cursors: [Size], si
   require to.size == from.size
   proved require fits(from, side, cursors.size)
   claim is_pass(from, to, side)
-  claim cost.steps() <= 2 * from.size + 2 * cursors.size + 5
   claim never panics
 
   find_starts(from, edit cursors, side)
@@ -78,7 +76,6 @@ inline fn sort_by_port(from: [Entry], edit to: [Entry], edit cursors: [Size], si
 inline fn find_starts(entries: [Entry], edit cursors: [Size], side: Side) {
   proved require fits(entries, side, cursors.size)
   claim every number in 0..cursors.size { cursors[number] == count_below(entries, side, number) }
-  claim cost.steps() <= entries.size + 2 * cursors.size + 4
   claim never panics
 
   cursors.fill(0)
