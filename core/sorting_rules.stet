@@ -97,6 +97,7 @@ proof fn ports_place_is_filled(entries: [Entry], side: Side, place: Int, number:
   if place - count_below(entries, side, number) < count_at(entries, side, number, end - 1) {
     ports_place_is_filled(entries, side, place, number, end - 1)
   } else {
+    // The last of these entries is the one that goes there.
     prove place_of(entries, side, end - 1) == place
   }
 }
