@@ -1,12 +1,13 @@
 # Notes
 
 ## Open questions about the spec
-- **What does a block of no samples report?** It's only said to change nothing. It reports what a
-  longer block would: no room, or how many crosspoints are left out. So a table can be tried on a
-  mixer without being heard.
-- **May a subnormal sample count as silence?** Only a NaN or an infinity is said to, so subnormals are
-  mixed exactly. A block full of them, as from fading reverb tails, takes ten times as long and misses
-  its millisecond, unless the host has the processor flush them to zero.
+- **Who gets a free place, if more want one than fit?** That isn't said, and rule 10 leaves only the
+  ports and gains to choose by. So the lowest output goes first, and then the lowest input, however
+  long the others have waited.
+- **Does rule 10 cover a standby that has played other blocks than the main?** It's taken to be about
+  two mixers of one size whose tables have the same gains at each block. Rule 13 gives a place to
+  whichever crosspoint sounded first. So if a standby starts late, or gets a change in another block,
+  it can play other crosspoints than the main for as long as any wait.
 
 ## Rules that must always hold
 1. Audio never goes to the wrong port: a packed pair unpacks to exactly the input and output that it
@@ -22,10 +23,13 @@
 8. Nobody without my secret can tell where a crosspoint will go: the table hashes with all 16 bytes
    that I gave it, for as long as it lives, and so does a resized copy.
 9. An output carries exactly its own sources at their gains, and nothing from any other input. A
-   crosspoint that I cleared is silent once its fade is over.
+   crosspoint that I cleared is silent once its fade is over, and one that waits is unheard.
 10. My main and standby routers sound the same, bit for bit: the mix depends on the gains and samples,
     and never on the secret, the slot count or the order in which I made the changes.
 11. Mixing never allocates, frees, panics or hangs, and never puts out a NaN or an infinity.
+12. However many crosspoints the table has, one that I cleared is silent after one block of audio.
+13. A live crosspoint that's sounding is never dropped to make way for another.
+14. No crosspoint waits while a place is free.
 
 ## Other rules
 These were open questions, and the owner has decided them.
@@ -35,3 +39,5 @@ These were open questions, and the owner has decided them.
   infinity, is refused.
 - Every slot can be used, though a full table is slow.
 - A page fault isn't an allocation.
+- A block of no samples changes nothing, and reports what a longer one would.
+- Subnormal samples are mixed exactly.
