@@ -41,8 +41,8 @@ pub type Mixer {
     and cursors.size == max(input_count, output_count)
   claim mixing.is_scene(@held[..@held_count], @input_count, @output_count)
 
-// Returns a mixer whose gains are all zero. `room` is the most live crosspoints that a table may
-// bring it. This allocates, so keep it out of the audio callback.
+// Returns a mixer whose gains are all zero. `room` is the most live crosspoints that it can
+// play. This allocates, so keep it out of the audio callback.
 pub fn Mixer.new(input_count: PortCount, output_count: PortCount, room: Size) -> Mixer {
   claim (result.input_count, result.output_count, result.room) == (input_count, output_count, room)
   claim every input: Input {
@@ -72,7 +72,8 @@ pub fn Mixer.new(input_count: PortCount, output_count: PortCount, room: Size) ->
 pub fn Mixer.mix(edit self, matrix: GainTable, samples: [F32], edit places: [F32]) -> MixReport
     fails WrongSize {
   spec n = samples.size / old @input_count
-  spec has_room = matrix.live_count() <= old @room
+  spec outside = matrix.count_outside(old @input_count, old @output_count)
+  spec has_room = matrix.live_count() - outside <= old @room
   claim succeeds == (samples.size == @input_count * n and places.size == @output_count * n)
   claim if fails { identical(self, old self) and identical(places, old places) }
   claim (@input_count, @output_count, @room) == (old @input_count, old @output_count, old @room)
@@ -99,7 +100,6 @@ pub fn Mixer.mix(edit self, matrix: GainTable, samples: [F32], edit places: [F32
     }
   }
 
-  spec outside = matrix.count_outside(old @input_count, old @output_count)
   claim if succeeds {
     match result {
       :complete => has_room and outside == 0
@@ -128,7 +128,7 @@ pub fn Mixer.mix(edit self, matrix: GainTable, samples: [F32], edit places: [F32
 
   (input_count, output_count) = (@input_count, @output_count)
   before = @held[..@held_count]
-  if matrix.live_count() > @room {
+  if matrix.count_waiting(input_count, output_count, @room) > 0 {
     Block { input_count, output_count, length, before, after: before, samples }.mix(edit places)
     return :no_room
   }
@@ -144,6 +144,20 @@ pub fn Mixer.mix(edit self, matrix: GainTable, samples: [F32], edit places: [F32
   if count == matrix.live_count() { :complete } else { :left_out(matrix.live_count() - count) }
 }
 
+// Returns how many of the live crosspoints between these ports wouldn't fit in the room.
+fn GainTable.count_waiting(
+  self,
+  input_count: PortCount,
+  output_count: PortCount,
+  room: Size,
+) -> Size {
+  claim result == max(@live_count() - @count_outside(input_count, output_count) - room, 0)
+
+  // This saves a pass over the slots.
+  if @live_count() <= room { return 0 }
+  max(@slots.count_entries_where(key => has_ports(key, input_count, output_count)) - room, 0)
+}
+
 // Puts the live crosspoints between these ports at the start of `scene`, in order of key, and
 // returns how many there are.
 fn GainTable.copy_scene(
@@ -154,8 +168,8 @@ fn GainTable.copy_scene(
   edit spare: [Entry],
   edit cursors: [Size],
 ) -> Size {
-  require scene.size >= @live_count(), spare.size == scene.size
-  require cursors.size == max(input_count, output_count)
+  require spare.size == scene.size, cursors.size == max(input_count, output_count)
+  proved require scene.size >= @live_count() - @count_outside(input_count, output_count)
   claim result <= @live_count()
     and @live_count() - result == @count_outside(input_count, output_count)
   claim mixing.is_scene(scene[..result], input_count, output_count)

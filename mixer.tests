@@ -102,12 +102,13 @@ test "a block of the wrong size changes nothing, and ports that the mixer lacks 
     == [[0.25, 0.5, 0.75, 1.0], [0.0, 0.0, 0.0, 0.0]]
 }
 
-test "a crosspoint that would be left out counts against the room, even in an empty block" {
+test "a crosspoint that is left out takes no room, even in an empty block" {
   matrix = table_of(4, secret, [(0, 0, 1.0), (1, 0, 1.0)])
-  (room, report) = each((0, MixReport.no_room), (1, MixReport.no_room), (2, MixReport.left_out(1)))
+  (room, report) =
+    each((0, MixReport.no_room), (1, MixReport.left_out(1)), (2, MixReport.left_out(1)))
   var mixer = Mixer(1, 1, room)
   expect mixer.play(matrix, [], report) == [[]]
-  expect mixer.play(matrix, [1.0], report) == [[F32(Int(room == 2))]]
+  expect mixer.play(matrix, [1.0], report) == [[F32(Int(room > 0))]]
 }
 
 test "a wrong size says what was wrong" {
@@ -136,7 +137,13 @@ fn PlainMixer.new(input_count: Int, output_count: Int, room: Int) -> PlainMixer 
 
 fn PlainMixer.mix(edit self, matrix: GainTable, samples: [F32]) -> (List<F32>, MixReport) {
   n = samples.size / @input_count
-  has_room = matrix.live_count() <= @room
+  var playable = 0
+  for output in 0..@output_count {
+    playable += matrix.live_crosspoints(Output(output))
+      .count(live => Int(live.input) < @input_count)
+  }
+
+  has_room = playable <= @room
   var places = List<F32>(), left_out = matrix.live_count()
   for output in 0..@output_count {
     starts = copy @ended_on[output]

@@ -186,12 +186,20 @@ pub simd fn Slots.entries_where(self, is_wanted: pure fn(u32) -> Bool) -> List<E
   entries
 }
 
+// Returns how many entries have keys that pass a test.
+pub simd fn Slots.count_entries_where(self, is_wanted: pure fn(u32) -> Bool) -> Size {
+  claim result == @count_where(is_wanted)
+
+  var counted: Size = 0
+  for slot, key in @keys { counted += Int(@gains[slot] != off) & Int(is_wanted(key)) }
+  counted
+}
+
 // Copies the entries whose keys pass a test to the start of `into`, in no particular order, and
 // returns how many there were. Unlike `entries_where`, this is for a test that nearly all keys
 // pass.
 pub fn Slots.copy_entries_where(self, edit into: [Entry], is_wanted: pure fn(u32) -> Bool) -> Size {
-  require into.size >= @taken
-  proved require @is_sound()
+  proved require @is_sound() and into.size >= @count_where(is_wanted)
   claim result == @count_where(is_wanted) and result <= @taken
   claim every entry in into[..result] {
     is_wanted(entry.key) and entry.gain != off and entry.gain == @stored(entry.key)
@@ -218,10 +226,6 @@ pub fn Slots.copy_entries_where(self, edit into: [Entry], is_wanted: pure fn(u32
       if @is_taken(earlier) and is_wanted(@keys[earlier]) {
         any at in 0..copied { into[at].key == @keys[earlier] }
       }
-    }
-
-    prove if copied == into.size {
-      every later in slot..@count { not @is_taken(later) }
     }
 
     if copied == into.size { break }

@@ -115,7 +115,11 @@ test "a copy has the wanted entries and no removed ones, even with no place to s
   for key in 0..64 { expect slots.put(u32(key), numbered_gain(key)) }
   for key in 0..each(0, 1, 40, 64) { slots.remove(u32(key)) }
 
-  var into = List.filled(slots.taken + each(0, 3), Entry { key: 0, gain: unity })
+  wanted = slots.count_entries_where(key => key % spacing == 0)
+  expect wanted == slots.entries_where(key => key % spacing == 0).size
+
+  size = each(wanted, slots.taken, slots.taken + 3)
+  var into = List.filled(size, Entry { key: 0, gain: unity })
   copied = slots.copy_entries_where(edit into, key => key % spacing == 0)
   expect into[..copied] == slots.entries_where(key => key % spacing == 0)
 }
