@@ -6,7 +6,7 @@
 
 pub module
 
-part mixer
+part mixer, room
 
 import half { F16 }
 import ./core/gains

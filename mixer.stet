@@ -8,8 +8,9 @@ pub type PortCount = mixing.PortCount
 // How much of a table a block was mixed with.
 // - `complete`: all of it.
 // - `left_out(n)`: all but n crosspoints, each of which has a port that the mixer doesn't have.
-// - `no_room`: none of it, as it has too many live crosspoints. The last block's gains were held.
-pub type MixReport = complete | left_out(Size) | no_room
+// - `no_room(n)`: every place is taken, and n crosspoints wait, unheard. Any that are left out
+//   aren't among those.
+pub type MixReport = complete | left_out(Size) | no_room(Size)
 
 // The samples and the places weren't the same whole number for every input and output.
 pub data WrongSize {}
@@ -65,7 +66,9 @@ pub fn Mixer.new(input_count: PortCount, output_count: PortCount, room: Size) ->
   }
 }
 
-// Mixes a block, in which each gain moves from where the last block left it to the table's.
+// Mixes a block, in which each gain moves from where the last block left it to the table's. If the
+// room is too small, the crosspoints that are sounding keep their places, and free places go to the
+// others in order of output and then of input. The rest wait.
 //
 // `samples` has n samples for input 0, then n for input 1, and so on. `places` has n for each
 // output in the same way, and all of them are overwritten.
@@ -73,22 +76,23 @@ pub fn Mixer.mix(edit self, matrix: GainTable, samples: [F32], edit places: [F32
     fails WrongSize {
   spec n = samples.size / old @input_count
   spec outside = matrix.count_outside(old @input_count, old @output_count)
-  spec has_room = matrix.live_count() - outside <= old @room
+  spec playable = matrix.live_count() - outside
   claim succeeds == (samples.size == @input_count * n and places.size == @output_count * n)
   claim if fails { identical(self, old self) and identical(places, old places) }
   claim (@input_count, @output_count, @room) == (old @input_count, old @output_count, old @room)
 
   // The gains that the block ends on.
-  claim every input: Input {
-    every output: Output {
-      @gain(input, output)
-        == if fails or n == 0 or not has_room {
-          (old self).gain(input, output)
-        } else if Int(input) < @input_count and Int(output) < @output_count {
-          matrix.gain(input, output)
-        } else {
-          0.0
-        }
+  claim if fails or n == 0 {
+    every input: Input {
+      every output: Output { @gain(input, output) == (old self).gain(input, output) }
+    }
+  } else {
+    @follows(old self, matrix) and @sounding_count() == min(playable, @room)
+  }
+
+  claim if succeeds and n > 0 and playable <= @room {
+    every input: Input {
+      every output: Output { @gain(input, output) == @wanted_gain(matrix, input, output) }
     }
   }
 
@@ -102,9 +106,9 @@ pub fn Mixer.mix(edit self, matrix: GainTable, samples: [F32], edit places: [F32
 
   claim if succeeds {
     match result {
-      :complete => has_room and outside == 0
-      :left_out(count) => has_room and count == outside and count > 0
-      :no_room => not has_room
+      :complete => playable <= @room and outside == 0
+      :left_out(count) => playable <= @room and count == outside and count > 0
+      :no_room(count) => count == playable - @room and count > 0
     }
   }
 
@@ -128,12 +132,21 @@ pub fn Mixer.mix(edit self, matrix: GainTable, samples: [F32], edit places: [F32
 
   (input_count, output_count) = (@input_count, @output_count)
   before = @held[..@held_count]
-  if matrix.count_waiting(input_count, output_count, @room) > 0 {
-    Block { input_count, output_count, length, before, after: before, samples }.mix(edit places)
-    return :no_room
+  waiting = matrix.count_waiting(input_count, output_count, @room)
+  count = if waiting == 0 {
+    matrix.copy_scene(
+      input_count,
+      output_count,
+      no_cutoff,
+      edit @incoming,
+      edit @spare,
+      edit @cursors,
+    )
+  } else {
+    matrix.fill_scene(input_count, output_count, before, edit @incoming, edit @spare, edit @cursors)
+    @room
   }
 
-  count = matrix.copy_scene(input_count, output_count, edit @incoming, edit @spare, edit @cursors)
   if length > 0 {
     after = @incoming[..count]
     Block { input_count, output_count, length, before, after, samples }.mix(edit places)
@@ -141,82 +154,50 @@ pub fn Mixer.mix(edit self, matrix: GainTable, samples: [F32], edit places: [F32
     @held_count = count
   }
 
+  if waiting > 0 { return :no_room(waiting) }
   if count == matrix.live_count() { :complete } else { :left_out(matrix.live_count() - count) }
 }
 
-// Returns how many of the live crosspoints between these ports wouldn't fit in the room.
-fn GainTable.count_waiting(
-  self,
-  input_count: PortCount,
-  output_count: PortCount,
-  room: Size,
-) -> Size {
-  claim result == max(@live_count() - @count_outside(input_count, output_count) - room, 0)
-
-  // This saves a pass over the slots.
-  if @live_count() <= room { return 0 }
-  max(@slots.count_entries_where(key => has_ports(key, input_count, output_count)) - room, 0)
-}
-
-// Puts the live crosspoints between these ports at the start of `scene`, in order of key, and
-// returns how many there are.
+// Puts the live crosspoints between these ports, and below the cutoff, at the start of `scene`, in
+// order of key, and returns how many there are.
 fn GainTable.copy_scene(
   self,
   input_count: PortCount,
   output_count: PortCount,
+  cutoff: Size,
   edit scene: [Entry],
   edit spare: [Entry],
   edit cursors: [Size],
 ) -> Size {
   require spare.size == scene.size, cursors.size == max(input_count, output_count)
-  proved require scene.size >= @live_count() - @count_outside(input_count, output_count)
-  claim result <= @live_count()
-    and @live_count() - result == @count_outside(input_count, output_count)
+  proved require scene.size >= @count_below(input_count, output_count, cutoff)
+  claim result == @count_below(input_count, output_count, cutoff)
   claim mixing.is_scene(scene[..result], input_count, output_count)
-  claim every input: Input {
-    every output: Output {
-      mixing.gain_in(scene[..result], Int(input), Int(output))
-        == if Int(input) < input_count and Int(output) < output_count {
-          @gain(input, output)
-        } else {
-          0.0
-        }
-    }
+  claim every key: u32 {
+    mixing.stored_in(scene[..result], key)
+      == if is_below(key, input_count, output_count, cutoff) {
+        @slots.stored(key)
+      } else {
+        gains.off
+      }
   }
 
   claim never panics
   claim terminates
 
-  count = @slots.copy_entries_where(edit scene, key => has_ports(key, input_count, output_count))
-  proof slots.counts_add_up(
-    @slots,
-    key => has_ports(key, input_count, output_count),
-    key => not has_ports(key, input_count, output_count),
-  )
+  count =
+    @slots.copy_entries_where(edit scene, key => is_below(key, input_count, output_count, cutoff))
   sorting.sort(edit scene[..count], edit spare[..count], edit cursors)
 
   proof gains.off_is_zero()
   prove every entry in scene[..count] {
-    has_ports(entry.key, input_count, output_count)
+    is_below(entry.key, input_count, output_count, cutoff)
       and entry.gain != gains.off
       and entry.gain == @slots.stored(entry.key)
   }
 
-  prove every input: Input {
-    every output: Output {
-      mixing.gain_in(scene[..count], Int(input), Int(output))
-        == if Int(input) < input_count and Int(output) < output_count {
-          @gain(input, output)
-        } else {
-          0.0
-        }
-    }
-  } by {
-    key = pairs.pack(input, output)
-    prove Int(key) == Int(output) * input_limit + Int(input)
-    prove has_ports(key, input_count, output_count)
-      == (Int(input) < input_count and Int(output) < output_count)
-    prove if has_ports(key, input_count, output_count) and @slots.stored(key) != gains.off {
+  prove every key: u32 {
+    if is_below(key, input_count, output_count, cutoff) and @slots.stored(key) != gains.off {
       any entry in scene[..count] { entry.key == key }
     }
   }
@@ -238,6 +219,37 @@ pub spec fn Mixer.gain(self, input: Input, output: Output) -> F32 {
 
 // How many of those gains aren't zero.
 pub spec fn Mixer.sounding_count(self) -> Int { @held_count }
+
+// The gain that a crosspoint would have if there were room for all.
+pub spec fn Mixer.wanted_gain(self, matrix: GainTable, input: Input, output: Output) -> F32 {
+  if Int(input) < @input_count and Int(output) < @output_count {
+    matrix.gain(input, output)
+  } else {
+    0.0
+  }
+}
+
+// Whether each crosspoint has the table's gain, or else waits. One may only wait if it wasn't
+// sounding, every place is taken, and none with a higher output, or with the same output and a
+// higher input, has just been given a place.
+pub spec fn Mixer.follows(self, before: Mixer, matrix: GainTable) -> Bool {
+  every input: Input {
+    every output: Output {
+      @gain(input, output) == @wanted_gain(matrix, input, output)
+        or (@gain(input, output) == 0.0
+          and before.gain(input, output) == 0.0
+          and @sounding_count() == @room
+          and every other_input: Input {
+            every other_output: Output {
+              if @gain(other_input, other_output) != 0.0
+                  and before.gain(other_input, other_output) == 0.0 {
+                (Int(other_output), Int(other_input)) < (Int(output), Int(input))
+              }
+            }
+          })
+    }
+  }
+}
 
 // An output's sample, in a block that fades from the gains of `before` to this mixer's.
 // core/mixing_rules.stet has the arithmetic.

@@ -62,17 +62,90 @@ test "sources are added in order of input, however the table was made" {
   }
 }
 
-test "another table gives a crossfade, unless there's no room for it" {
+test "another table gives a crossfade" {
   var mixer = Mixer(2, 2, 2)
   samples = steady([4.0, 8.0])
   mixer.settle(table_of(2, secret, [(0, 0, 1.0), (1, 1, 1.0)]))
   crossed = table_of(2, [u8(8); 16], [(0, 1, 1.0), (1, 0, 1.0)])
   expect mixer.play(crossed, samples) == [[5.0, 6.0, 7.0, 8.0], [7.0, 6.0, 5.0, 4.0]]
+}
 
-  var matrix = table_of(4, secret, [(0, 0, 1.0), (0, 1, 1.0), (1, 1, 1.0)])
-  expect mixer.play(matrix, samples, :no_room) == [[8.0, 8.0, 8.0, 8.0], [4.0, 4.0, 4.0, 4.0]]
-  matrix.clear(0, 1)
-  expect mixer.play(matrix, samples) == [[7.0, 6.0, 5.0, 4.0], [5.0, 6.0, 7.0, 8.0]]
+// Returns a mixer whose two places are taken, and its table.
+fn full_mixer() -> (Mixer, GainTable) {
+  var mixer = Mixer(3, 2, 2)
+  matrix = table_of(8, secret, [(1, 0, 1.0), (2, 1, 1.0)])
+  mixer.settle(matrix)
+  (mixer, matrix)
+}
+
+const rising: List<F32> = steady([4.0, 8.0, 16.0])
+
+test "faders work while a crosspoint waits, until it gets a place or is cleared" {
+  var (mixer, matrix) = full_mixer()
+  matrix.set(0, 0, 1.0)
+  matrix.set(1, 0, 0.5)
+  expect mixer.play(matrix, rising, :no_room(1)) == [[7.0, 6.0, 5.0, 4.0], [16.0, 16.0, 16.0, 16.0]]
+  expect mixer.play(matrix, rising, :no_room(1)) == [[4.0, 4.0, 4.0, 4.0], [16.0, 16.0, 16.0, 16.0]]
+  expect matrix.live_count() == 3 and matrix.gain(0, 0) == 1.0
+
+  if each(true, false) {
+    matrix.clear(2, 1)
+    expect mixer.play(matrix, rising) == [[5.0, 6.0, 7.0, 8.0], [12.0, 8.0, 4.0, 0.0]]
+  } else {
+    matrix.clear(0, 0)
+    expect mixer.play(matrix, rising) == [[4.0, 4.0, 4.0, 4.0], [16.0, 16.0, 16.0, 16.0]]
+  }
+}
+
+test "sounding crosspoints keep their places in another table" {
+  var (mixer, _) = full_mixer()
+  other = table_of(8, [u8(8); 16], [
+    (2, 1, -1.0),
+    (1, 0, 1.0),
+    (0, 0, 1.0),
+    (0, 1, 1.0),
+    (1, 1, 1.0),
+    (3, 0, 1.0),
+  ])
+  expect mixer.play(other, [], :no_room(3)) == [[], []]
+  expect mixer.play(other, rising, :no_room(3)) == [[8.0, 8.0, 8.0, 8.0], [8.0, 0.0, -8.0, -16.0]]
+}
+
+test "crosspoints that are left out neither take a place nor wait" {
+  var (mixer, matrix) = full_mixer()
+  matrix.clear(2, 1)
+  matrix.set(0, 0, 1.0)
+  matrix.set(3, 0, 1.0)
+  matrix.set(0, 65_535, 1.0)
+  expect matrix.live_count() == 4
+  expect mixer.play(matrix, rising, :left_out(2))
+    == [[9.0, 10.0, 11.0, 12.0], [12.0, 8.0, 4.0, 0.0]]
+}
+
+test "a mixer with no room is silent" {
+  var mixer = Mixer(3, 2, 0)
+  matrix = table_of(8, secret, [(1, 0, 1.0), (2, 1, 1.0)])
+  expect mixer.play(matrix, rising, :no_room(2)) == [[0.0, 0.0, 0.0, 0.0], [0.0, 0.0, 0.0, 0.0]]
+}
+
+test "a freed place goes to the lowest output and then input, however the table was made" {
+  var rng = random.new(each(0..20))
+  var live: List<(Input, Output, F32)> = [(1, 0, 1.0), (2, 0, 1.0), (0, 1, 1.0), (1, 1, 1.0)]
+  rng.shuffle(edit live)
+  var (mixer, _) = full_mixer()
+  var matrix = table_of(each(4, 1024), rng.bytes(16), live)
+  expect mixer.play(matrix, rising, :no_room(2))
+    == [[12.0, 16.0, 20.0, 24.0], [12.0, 8.0, 4.0, 0.0]]
+  matrix.clear(1, 0)
+  expect mixer.play(matrix, rising, :no_room(1)) == [[22.0, 20.0, 18.0, 16.0], [1.0, 2.0, 3.0, 4.0]]
+}
+
+test "a block of no samples neither frees a place nor gives one" {
+  var (mixer, matrix) = full_mixer()
+  other = table_of(4, secret, [(0, 0, 1.0), (2, 0, 1.0), (0, 1, 1.0)])
+  expect mixer.play(other, [], :no_room(1)) == [[], []]
+  matrix.set(0, 0, 1.0)
+  expect mixer.play(matrix, rising, :no_room(1)) == [[8.0, 8.0, 8.0, 8.0], [16.0, 16.0, 16.0, 16.0]]
 }
 
 test "an input that isn't finite is silence, and so is an output that overflows" {
@@ -105,7 +178,7 @@ test "a block of the wrong size changes nothing, and ports that the mixer lacks 
 test "a crosspoint that is left out takes no room, even in an empty block" {
   matrix = table_of(4, secret, [(0, 0, 1.0), (1, 0, 1.0)])
   (room, report) =
-    each((0, MixReport.no_room), (1, MixReport.left_out(1)), (2, MixReport.left_out(1)))
+    each((0, MixReport.no_room(1)), (1, MixReport.left_out(1)), (2, MixReport.left_out(1)))
   var mixer = Mixer(1, 1, room)
   expect mixer.play(matrix, [], report) == [[]]
   expect mixer.play(matrix, [1.0], report) == [[F32(Int(room > 0))]]
@@ -137,19 +210,31 @@ fn PlainMixer.new(input_count: Int, output_count: Int, room: Int) -> PlainMixer 
 
 fn PlainMixer.mix(edit self, matrix: GainTable, samples: [F32]) -> (List<F32>, MixReport) {
   n = samples.size / @input_count
-  var playable = 0
-  for output in 0..@output_count {
-    playable += matrix.live_crosspoints(Output(output))
-      .count(live => Int(live.input) < @input_count)
+  wanted = List.filled_by(@output_count, output => {
+    List.filled_by(@input_count, input => matrix.gain(Input(input), Output(output)))
+  })
+
+  var free = @room, left_out = matrix.live_count()
+  for output, row in wanted {
+    for input, gain in row {
+      if gain != 0.0 { left_out -= 1 }
+      if gain != 0.0 and @ended_on[output][input] != 0.0 { free -= 1 }
+    }
   }
 
-  has_room = playable <= @room
-  var places = List<F32>(), left_out = matrix.live_count()
+  var places = List<F32>(), waiting = 0
   for output in 0..@output_count {
     starts = copy @ended_on[output]
-    ends = List.filled_by(@input_count, input => {
-      if has_room { matrix.gain(Input(input), Output(output)) } else { starts[input] }
-    })
+    var ends = copy wanted[output]
+    for input, start in starts {
+      if start != 0.0 or ends[input] == 0.0 { continue }
+      if free > 0 {
+        free -= 1
+      } else {
+        ends[input] = 0.0
+        waiting += 1
+      }
+    }
 
     for k in 1..=n {
       var sum: F32 = 0.0
@@ -162,13 +247,18 @@ fn PlainMixer.mix(edit self, matrix: GainTable, samples: [F32]) -> (List<F32>, M
       places.push(if sum.is_finite() { sum } else { 0.0 })
     }
 
-    left_out -= ends.count(gain => gain != 0.0)
     if n > 0 { @ended_on[output] = ends }
   }
 
   (
     places,
-    if not has_room { :no_room } else if left_out > 0 { :left_out(left_out) } else { :complete },
+    if waiting > 0 {
+      :no_room(waiting)
+    } else if left_out > 0 {
+      :left_out(left_out)
+    } else {
+      :complete
+    },
   )
 }
 
@@ -218,9 +308,10 @@ test "it agrees with the plain version" (
 // Generated lists are too short to give an output many sources, or to try every length.
 test "it agrees with the plain version at every length, while a busy patch changes" {
   (input_count, output_count) = each((7, 3), (3, 7))
+  room = each(1, 6, 13, 24)
   var rng = random.new(input_count), matrix = GainTable(64, secret)
-  var mixer = Mixer(input_count, output_count, 24)
-  var plain = PlainMixer(input_count, output_count, 24)
+  var mixer = Mixer(input_count, output_count, room)
+  var plain = PlainMixer(input_count, output_count, room)
   for length in 0..=150 {
     for _ in 0..8 {
       gain = if rng.chance(0.65) { F32(rng.normal()) } else { 0.0 }

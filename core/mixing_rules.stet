@@ -50,8 +50,12 @@ spec fn Block.share(self, at: Int) -> F32 {
 
 // The gain that a list has for a crosspoint, or zero if it has none.
 pub spec fn gain_in(entries: [Entry], input: Int, output: Int) -> F32 {
-  at = index_of(entries, output * pairs.input_limit + input)
-  (if at < entries.size { entries[at].gain } else { off }).to_f32()
+  stored_in(entries, output * pairs.input_limit + input).to_f32()
+}
+
+pub spec fn stored_in(entries: [Entry], key: Int) -> F16 {
+  at = index_of(entries, key)
+  if at < entries.size { entries[at].gain } else { off }
 }
 
 // Where a list has a key, or else its size.

@@ -1,0 +1,111 @@
+// Chooses the crosspoints that a mixer plays, when a table has more than it has room for.
+//
+// Those that are sounding keep their places. The others get free places in order of key, since
+// anything that followed the slots would differ between a main router and its standby. So the scene
+// is all of the crosspoints below some key, the cutoff, and just the sounding ones from there on.
+
+part of crosspoint
+
+// This is above every key.
+const no_cutoff = input_limit * output_limit
+
+// Returns how many of the live crosspoints between these ports wouldn't fit in the room.
+fn GainTable.count_waiting(
+  self,
+  input_count: PortCount,
+  output_count: PortCount,
+  room: Size,
+) -> Size {
+  claim result == max(@live_count() - @count_outside(input_count, output_count) - room, 0)
+
+  // This saves a pass over the slots.
+  if @live_count() <= room { return 0 }
+  max(@count_below(input_count, output_count, no_cutoff) - room, 0)
+}
+
+// Gives out every place in `scene`, in order of key. `held` has the crosspoints that are sounding.
+fn GainTable.fill_scene(
+  self,
+  input_count: PortCount,
+  output_count: PortCount,
+  held: [Entry],
+  edit scene: [Entry],
+  edit spare: [Entry],
+  edit cursors: [Size],
+) {
+  require held.size <= scene.size, spare.size == scene.size
+  require cursors.size == max(input_count, output_count)
+
+  kept_count = @copy_still_live(held, edit spare)
+  kept = spare[..kept_count]
+  cutoff = @find_cutoff(input_count, output_count, kept, scene.size)
+  later = kept[split_at(kept, cutoff)..]
+  split = scene.size - later.size
+  scene[split..].copy_from(later)
+  _ = @copy_scene(
+    input_count,
+    output_count,
+    cutoff,
+    edit scene[..split],
+    edit spare[..split],
+    edit cursors,
+  )
+}
+
+// Puts those of `held` that are still live at the start of `kept`, with the table's gains, and
+// returns how many there are.
+simd fn GainTable.copy_still_live(self, held: [Entry], edit kept: [Entry]) -> Size {
+  require kept.size >= held.size
+
+  var count: Size = 0
+  for entry in held {
+    gain = @slots.get(entry.key)
+    kept[count] = Entry { key: entry.key, gain }
+    count += Int(gain != gains.off)
+  }
+
+  count
+}
+
+// Returns a cutoff at which the scene takes exactly the room. This bisects, as a mixer has nowhere
+// to sort a table that may be of any size.
+fn GainTable.find_cutoff(
+  self,
+  input_count: PortCount,
+  output_count: PortCount,
+  kept: [Entry],
+  room: Size,
+) -> Size {
+  var low: Size = 0, high: Size = output_count * input_limit, taken = kept.size
+  while taken < room {
+    middle = (low + high) / 2
+    size = @count_below(input_count, output_count, middle) + kept.size - split_at(kept, middle)
+    if size > room {
+      high = middle
+    } else {
+      low = middle
+      taken = size
+    }
+  }
+
+  low
+}
+
+// Returns how many live crosspoints between these ports have keys below the cutoff.
+fn GainTable.count_below(
+  self,
+  input_count: PortCount,
+  output_count: PortCount,
+  cutoff: Size,
+) -> Size {
+  @slots.count_entries_where(key => is_below(key, input_count, output_count, cutoff))
+}
+
+fn is_below(key: u32, input_count: PortCount, output_count: PortCount, cutoff: Size) -> Bool {
+  has_ports(key, input_count, output_count) and key < cutoff
+}
+
+// Returns where the keys of an ordered list reach the cutoff.
+fn split_at(entries: [Entry], cutoff: Size) -> Size {
+  entries.partition_point(entry => entry.key < cutoff)
+}
