@@ -137,7 +137,7 @@ pub fn Mixer.mix(edit self, matrix: GainTable, samples: [F32], edit places: [F32
     matrix.copy_scene(
       input_count,
       output_count,
-      no_cutoff,
+      key => has_ports(key, input_count, output_count),
       edit @incoming,
       edit @spare,
       edit @cursors,
@@ -158,46 +158,43 @@ pub fn Mixer.mix(edit self, matrix: GainTable, samples: [F32], edit places: [F32
   if count == matrix.live_count() { :complete } else { :left_out(matrix.live_count() - count) }
 }
 
-// Puts the live crosspoints between these ports, and below the cutoff, at the start of `scene`, in
-// order of key, and returns how many there are.
+// Puts the live crosspoints whose keys pass a test at the start of `scene`, in order of key, and
+// returns how many there are.
 fn GainTable.copy_scene(
   self,
   input_count: PortCount,
   output_count: PortCount,
-  cutoff: Size,
+  is_wanted: pure fn(u32) -> Bool,
   edit scene: [Entry],
   edit spare: [Entry],
   edit cursors: [Size],
 ) -> Size {
   require spare.size == scene.size, cursors.size == max(input_count, output_count)
-  proved require scene.size >= @count_below(input_count, output_count, cutoff)
-  claim result == @count_below(input_count, output_count, cutoff)
+  proved require every key: u32 {
+    if is_wanted(key) { has_ports(key, input_count, output_count) }
+  }
+
+  proved require scene.size >= @slots.count_where(is_wanted)
+  claim result == @slots.count_where(is_wanted)
   claim mixing.is_scene(scene[..result], input_count, output_count)
   claim every key: u32 {
     mixing.stored_in(scene[..result], key)
-      == if is_below(key, input_count, output_count, cutoff) {
-        @slots.stored(key)
-      } else {
-        gains.off
-      }
+      == if is_wanted(key) { @slots.stored(key) } else { gains.off }
   }
 
   claim never panics
   claim terminates
 
-  count =
-    @slots.copy_entries_where(edit scene, key => is_below(key, input_count, output_count, cutoff))
+  count = @slots.copy_entries_where(edit scene, is_wanted)
   sorting.sort(edit scene[..count], edit spare[..count], edit cursors)
 
   proof gains.off_is_zero()
   prove every entry in scene[..count] {
-    is_below(entry.key, input_count, output_count, cutoff)
-      and entry.gain != gains.off
-      and entry.gain == @slots.stored(entry.key)
+    is_wanted(entry.key) and entry.gain != gains.off and entry.gain == @slots.stored(entry.key)
   }
 
   prove every key: u32 {
-    if is_below(key, input_count, output_count, cutoff) and @slots.stored(key) != gains.off {
+    if is_wanted(key) and @slots.stored(key) != gains.off {
       any entry in scene[..count] { entry.key == key }
     }
   }

@@ -6,9 +6,6 @@
 
 part of crosspoint
 
-// This is above every key.
-const no_cutoff = input_limit * output_limit
-
 // Returns how many of the live crosspoints between these ports wouldn't fit in the room.
 fn GainTable.count_waiting(
   self,
@@ -20,7 +17,7 @@ fn GainTable.count_waiting(
 
   // This saves a pass over the slots.
   if @live_count() <= room { return 0 }
-  max(@count_below(input_count, output_count, no_cutoff) - room, 0)
+  max(@slots.count_entries_where(key => has_ports(key, input_count, output_count)) - room, 0)
 }
 
 // Gives out every place in `scene`, in order of key. `held` has the crosspoints that are sounding.
@@ -45,7 +42,7 @@ fn GainTable.fill_scene(
   _ = @copy_scene(
     input_count,
     output_count,
-    cutoff,
+    key => is_below(key, input_count, output_count, cutoff),
     edit scene[..split],
     edit spare[..split],
     edit cursors,
@@ -75,10 +72,10 @@ fn GainTable.find_cutoff(
   output_count: PortCount,
   kept: [Entry],
   room: Size,
-) -> Size {
-  var low: Size = 0, high: Size = output_count * input_limit, taken = kept.size
+) -> u32 {
+  var low: u32 = 0, high: Size = output_count * input_limit, taken = kept.size
   while taken < room {
-    middle = (low + high) / 2
+    middle = u32((low + high) / 2)
     size = @count_below(input_count, output_count, middle) + kept.size - split_at(kept, middle)
     if size > room {
       high = middle
@@ -96,16 +93,16 @@ fn GainTable.count_below(
   self,
   input_count: PortCount,
   output_count: PortCount,
-  cutoff: Size,
+  cutoff: u32,
 ) -> Size {
   @slots.count_entries_where(key => is_below(key, input_count, output_count, cutoff))
 }
 
-fn is_below(key: u32, input_count: PortCount, output_count: PortCount, cutoff: Size) -> Bool {
+fn is_below(key: u32, input_count: PortCount, output_count: PortCount, cutoff: u32) -> Bool {
   has_ports(key, input_count, output_count) and key < cutoff
 }
 
 // Returns where the keys of an ordered list reach the cutoff.
-fn split_at(entries: [Entry], cutoff: Size) -> Size {
+fn split_at(entries: [Entry], cutoff: u32) -> Size {
   entries.partition_point(entry => entry.key < cutoff)
 }
