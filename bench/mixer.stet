@@ -1,6 +1,6 @@
-// Times a mixer's blocks. The sources are picked at random, and each table is half full.
+// Times a mixer's blocks. The sources are picked at random, and a table that fits is half full.
 
-import crosspoint { GainTable, Input, Mixer, Output, slots_for }
+import crosspoint { GainTable, Input, MixReport, Mixer, Output, SlotCount, slots_for }
 import random
 
 data Router { port_count: Int, sources_each: Int, length: Int }
@@ -18,17 +18,31 @@ fn Router.scene(self, seed: Int, gain: F32) -> GainTable {
   matrix
 }
 
+// Adds crosspoints at random, until there are this many too many.
+fn Router.crowded(self, seed: Int, waiting: Size, slot_count: SlotCount) -> GainTable {
+  var rng = random.new(seed + 100), matrix = @scene(seed, 0.5).resized(slot_count)
+  while matrix.live_count() < @port_count * @sources_each + waiting {
+    matrix.set(Input(rng.below(@port_count)), Output(rng.below(@port_count)), 0.5)
+  }
+
+  matrix
+}
+
 // Mixes with each of the tables in turn, for two seconds.
-fn Router.time(self, name: Str, scenes: [GainTable]) {
+fn Router.time(self, name: Str, scenes: [GainTable], expected: MixReport = :complete) {
   var rng = random.new(1), mixer = Mixer(@port_count, @port_count, @port_count * @sources_each)
   samples = List.filled_by(@port_count * @length, _ => F32(rng.normal()))
   var places = List.filled(samples.size, F32(0)), times = List<Int>()
+
+  // These crosspoints take all the places, so any others have to wait.
+  _ = mixer.mix(@scene(1, 0.5), samples, edit places)
+
   end = Clock.monotonic() + 2s
   while Clock.monotonic() < end {
     start = Clock.monotonic()
     report = mixer.mix(scenes[times.size % scenes.size], samples, edit places)
     times.push((Clock.monotonic() - start).micros())
-    if report != :complete { panic("the table doesn't fit the mixer") }
+    if report != expected { panic("the mixer reported {report}") }
   }
 
   times.sort()
@@ -46,7 +60,31 @@ fn time_router(port_count: Int, sources_each: Int, length: Int) {
   router.time("every source replaced", [router.scene(1, 0.5), router.scene(2, 0.5)])
 }
 
+fn time_waiting(waiting: Size, slot_count: SlotCount) {
+  Console.print("4,096 ports, {waiting.with_commas()} waiting, {slot_count.with_commas()} slots")
+  router = Router { port_count: 4096, sources_each: 8, length: 48 }
+  report = MixReport.no_room(waiting)
+  scene = router.crowded(1, waiting, slot_count)
+  router.time("no place free", [scene], report)
+  router.time("one place freed", [router.repatched(scene, 0), router.repatched(scene, 1)], report)
+  router.time("every place freed", [router.crowded(2, waiting, slot_count), scene], report)
+}
+
+// Returns a table in which output 0 has this input in place of its first source. A low input is
+// first in line, so it gets the place that's freed.
+fn Router.repatched(self, scene: GainTable, input: Input) -> GainTable {
+  var matrix = copy scene
+  matrix.clear(@scene(1, 0.5).live_crosspoints(0)[0].input, 0)
+  matrix.set(input, 0, 0.5)
+  matrix
+}
+
 fn main() {
   for length in [48, 16, 64, 256, 1024] { time_router(4096, 8, length) }
   time_router(65_536, 1, 48)
+
+  time_waiting(10, 65_536)
+  time_waiting(32_768, 131_072)
+  time_waiting(32_768, 65_536)
+  time_waiting(1_000_000, 2_097_152)
 }
