@@ -200,6 +200,25 @@ test "a block's work doesn't grow with inputs times outputs, or with unused room
   })
 }
 
+// Every place changes hands in each of these blocks, and they take under 20 ms. There's no time for
+// a pass over the table for each place.
+test "a block's work doesn't grow with free places times waiting crosspoints" {
+  var first = GainTable(4096, secret), second = GainTable(4096, secret)
+  for port in 0..2048 {
+    first.set(Input(port), Output(port), 1.0)
+    second.set(Input(port), Output(2047 - port), 1.0)
+  }
+
+  samples = List.filled(2048, F32(1))
+  tasks.isolated(limits: tasks.Limits { cpu: :total(40ms) }, () => {
+    var mixer = Mixer(2048, 2048, 1000)
+    for _ in 0..5 {
+      _ = mixer.play(first, samples, :no_room(1048))
+      _ = mixer.play(second, samples, :no_room(1048))
+    }
+  })
+}
+
 // The plain version: a gain for every crosspoint, each read from the table and mixed in turn.
 type PlainMixer { input_count: Int, output_count: Int, room: Int, ended_on: List<List<F32>> }
 

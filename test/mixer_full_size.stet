@@ -1,15 +1,20 @@
 // Runs the built mixer at real sizes, where it uses the processor's vector instructions.
 
-import crosspoint { GainTable, Input, Mixer, Output, input_limit }
+import crosspoint { GainTable, Input, MixReport, Mixer, Output, input_limit }
 import random
 
 fn check(is_true: Bool, what: Str) {
   if not is_true { panic("wrong: {what}") }
 }
 
-fn play(edit mixer: Mixer, matrix: GainTable, samples: [F32]) -> List<F32> {
+fn play(
+  edit mixer: Mixer,
+  matrix: GainTable,
+  samples: [F32],
+  report: MixReport = :complete,
+) -> List<F32> {
   var places = List.filled(samples.size / mixer.input_count * mixer.output_count, F32.nan())
-  check(mixer.mix(matrix, samples, edit places) == :complete, "a block's report")
+  check(mixer.mix(matrix, samples, edit places) == report, "a block's report")
   places
 }
 
@@ -45,6 +50,32 @@ fn check_one_output(secret: [u8]) {
   check(play(edit mixer, empty, samples) == [0.0, 0.0], "the silence after that")
 }
 
+// The highest crosspoint of all keeps its place while a million lower ones want it, until it's
+// cleared. Every input is at 1, so an output's sample is the sum of its gains.
+fn check_million_waiting(secret: [u8]) {
+  var matrix = GainTable(2_097_152, secret), mixer = Mixer(65_536, 65_536, 48_577)
+  samples = List.filled(65_536, F32(1))
+  matrix.set(65_535, 65_535, 0.5)
+  var expected = play(edit mixer, matrix, samples)
+
+  // There are 16 for each output, so the free places are just enough for the first 3,036 outputs.
+  for number in 0..1_048_576 {
+    matrix.set(Input(number * 4093 % 65_535), Output(number / 16), 1.0)
+  }
+
+  expected[..3036].fill(16.0)
+  check(play(edit mixer, matrix, samples, :no_room(1_000_000)) == expected, "the places given out")
+
+  matrix.set(65_535, 65_535, -2.0)
+  expected[65_535] = -2.0
+  check(play(edit mixer, matrix, samples, :no_room(1_000_000)) == expected, "a fader moved")
+
+  matrix.clear(65_535, 65_535)
+  expected[65_535] = 0.0
+  expected[3036] = 1.0
+  check(play(edit mixer, matrix, samples, :no_room(999_999)) == expected, "a place handed on")
+}
+
 const port_count = 4096
 
 // One output's samples, from its sources in the console's lists.
@@ -69,21 +100,44 @@ fn plain_output(before: GainTable, after: GainTable, samples: [F32], output: Out
 
 fn bits(samples: [F32]) -> List<u32> { samples.map(sample => sample.bits()) }
 
+// Each output has 16 possible sources, which are numbered from 16 times its own number.
+fn source_of(number: Int) -> Input { Input(number * 257 % port_count) }
+
+// Returns a table of just the crosspoints that get places, after a block that played `before`.
+fn plain_placed(before: GainTable, matrix: GainTable, room: Size) -> GainTable {
+  var placed = GainTable(matrix.slot_count(), [u8(0); 16])
+  for is_sounding in [true, false] {
+    for output in 0..port_count {
+      for input in List
+          .filled_by(16, at => source_of(output * 16 + at))
+          .sorted_by(each => Int(each)) {
+        if (before.gain(input, Output(output)) != 0.0) == is_sounding
+            and placed.live_count() < room {
+          placed.set(input, Output(output), matrix.gain(input, Output(output)))
+        }
+      }
+    }
+  }
+
+  placed
+}
+
 // The standby has another secret, more slots, and gets each block's changes in the opposite order.
-fn check_main_and_standby(edit rng: random.Rng) {
+fn check_main_and_standby(edit rng: random.Rng, room: Size, standby_room: Size, lengths: [Int]) {
   var matrix = GainTable(65_536, rng.bytes(16)), standby_matrix = GainTable(262_144, rng.bytes(16))
-  var mixer = Mixer(port_count, port_count, 65_536), standby = Mixer(port_count, port_count, 99_999)
+  var mixer = Mixer(port_count, port_count, room)
+  var standby = Mixer(port_count, port_count, standby_room)
+  var placed = copy matrix
   odd: [F32; 4] = [F32.nan(), -F32.infinity(), 3e38, 1e-42]
-  for length in [48, 1, 3, 4, 15, 16, 31, 32, 47, 63, 64, 65, 200] {
-    // Each output has 16 possible sources, and about 8 of them are live.
+  for length in lengths {
+    // About 8 of each output's sources are live.
     var changes = List<(Input, Output, F32)>()
     for number in 0..port_count * 16 {
       if rng.chance(0.5) { continue }
       gain = if rng.chance(0.5) { F32(rng.normal()) } else { 0.0 }
-      changes.push((Input(number * 257 % port_count), Output(number / 16), gain))
+      changes.push((source_of(number), Output(number / 16), gain))
     }
 
-    before = copy matrix
     for (input, output, gain) in changes { matrix.set(input, output, gain) }
     for (input, output, gain) in reverse changes { standby_matrix.set(input, output, gain) }
 
@@ -91,10 +145,14 @@ fn check_main_and_standby(edit rng: random.Rng) {
       if rng.chance(0.02) { odd[rng.below(4)] } else { F32(rng.normal()) }
     })
 
-    heard = bits(play(edit mixer, matrix, samples))
-    check(bits(play(edit standby, standby_matrix, samples)) == heard, "the standby's block")
+    before = copy placed
+    placed = plain_placed(before, matrix, room)
+    waiting = matrix.live_count() - placed.live_count()
+    report: MixReport = if waiting > 0 { :no_room(waiting) } else { :complete }
+    heard = bits(play(edit mixer, matrix, samples, report))
+    check(bits(play(edit standby, standby_matrix, samples, report)) == heard, "the standby's block")
     for output in 0..port_count by 3 {
-      expected = bits(plain_output(before, matrix, samples, Output(output)))
+      expected = bits(plain_output(before, placed, samples, Output(output)))
       check(heard.chunk(output, length) == expected, "output {output} in a block of {length}")
     }
   }
@@ -104,5 +162,9 @@ fn main() {
   var rng = random.new(1)
   check_every_port(rng.bytes(16))
   check_one_output(rng.bytes(16))
-  check_main_and_standby(edit rng)
+  check_main_and_standby(edit rng, 65_536, 99_999, [
+    48, 1, 3, 4, 15, 16, 31, 32, 47, 63, 64, 65, 200,
+  ])
+  check_main_and_standby(edit rng, 25_000, 25_000, [48, 1, 16, 48])
+  check_million_waiting(rng.bytes(16))
 }
