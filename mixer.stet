@@ -96,6 +96,21 @@ pub fn Mixer.mix(edit self, matrix: GainTable, samples: [F32], edit places: [F32
     }
   }
 
+  // Whatever else waits, a cleared crosspoint goes off the air, one that's on the air obeys its
+  // fader, and no place goes unused.
+  claim if succeeds and n > 0 {
+    every input: Input {
+      every output: Output {
+        (was, now, wanted) =
+          ((old self).gain(input, output), @gain(input, output), matrix.gain(input, output))
+        (if wanted == 0.0 or was != 0.0 { now == wanted })
+          and if now != wanted and Int(input) < @input_count and Int(output) < @output_count {
+            @sounding_count() == @room
+          }
+      }
+    }
+  }
+
   claim if succeeds {
     every output in 0..@output_count {
       every at in 0..n {
@@ -132,6 +147,7 @@ pub fn Mixer.mix(edit self, matrix: GainTable, samples: [F32], edit places: [F32
 
   (input_count, output_count) = (@input_count, @output_count)
   before = @held[..@held_count]
+  proof the_rest_are_outside(matrix, input_count, output_count)
   waiting = matrix.count_waiting(input_count, output_count, @room)
   count = if waiting == 0 {
     matrix.copy_scene(
@@ -152,6 +168,7 @@ pub fn Mixer.mix(edit self, matrix: GainTable, samples: [F32], edit places: [F32
     Block { input_count, output_count, length, before, after, samples }.mix(edit places)
     swap(edit @held, edit @incoming)
     @held_count = count
+    proof scene_is_followed(old self, self, matrix, waiting > 0)
   }
 
   if waiting > 0 { return :no_room(waiting) }
@@ -186,6 +203,7 @@ fn GainTable.copy_scene(
   claim terminates
 
   count = @slots.copy_entries_where(edit scene, is_wanted)
+  spec unsorted = scene[..count]
   sorting.sort(edit scene[..count], edit spare[..count], edit cursors)
 
   proof gains.off_is_zero()
@@ -197,6 +215,10 @@ fn GainTable.copy_scene(
     if is_wanted(key) and @slots.stored(key) != gains.off {
       any entry in scene[..count] { entry.key == key }
     }
+  } by {
+    at = mixing.index_of(unsorted, key)
+    prove at < count
+    prove scene[..count].has(unsorted[at])
   }
 
   count

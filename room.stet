@@ -15,6 +15,8 @@ fn GainTable.count_waiting(
 ) -> Size {
   claim result == max(@live_count() - @count_outside(input_count, output_count) - room, 0)
 
+  proof the_rest_are_outside(self, input_count, output_count)
+
   // This saves a pass over the slots.
   if @live_count() <= room { return 0 }
   max(@slots.count_entries_where(key => has_ports(key, input_count, output_count)) - room, 0)
@@ -32,12 +34,19 @@ fn GainTable.fill_scene(
 ) {
   require held.size <= scene.size, spare.size == scene.size
   require cursors.size == max(input_count, output_count)
+  proved require mixing.is_scene(held, input_count, output_count)
+  proved require @playable_count(input_count, output_count) > scene.size
+  claim mixing.is_scene(scene, input_count, output_count)
+  claim @is_in_turn(input_count, output_count, held, scene)
+  claim never panics
+  claim terminates
 
   kept_count = @copy_still_live(held, edit spare)
   kept = spare[..kept_count]
   cutoff = @find_cutoff(input_count, output_count, kept, scene.size)
   later = kept[split_at(kept, cutoff)..]
   split = scene.size - later.size
+  spec all_kept = kept
   scene[split..].copy_from(later)
   _ = @copy_scene(
     input_count,
@@ -47,15 +56,44 @@ fn GainTable.fill_scene(
     edit spare[..split],
     edit cursors,
   )
+
+  proof parts_make_scene(
+    self,
+    input_count,
+    output_count,
+    held,
+    all_kept,
+    cutoff,
+    kept_count - (scene.size - split),
+    scene,
+    split,
+  )
 }
 
 // Puts those of `held` that are still live at the start of `kept`, with the table's gains, and
 // returns how many there are.
 simd fn GainTable.copy_still_live(self, held: [Entry], edit kept: [Entry]) -> Size {
   require kept.size >= held.size
+  proved require sorting.is_in_order(held)
+  claim result <= held.size and @is_kept(held, kept[..result])
+  claim never panics
+  claim terminates
 
   var count: Size = 0
-  for entry in held {
+  for at, entry in held {
+    invariant count <= at and sorting.is_in_order(kept[..count])
+    invariant every each in kept[..count] {
+      each.gain == @slots.stored(each.key)
+        and each.gain != gains.off
+        and mixing.index_of(held, each.key) < at
+    }
+
+    invariant every earlier in 0..at {
+      if @slots.stored(held[earlier].key) != gains.off {
+        any place in 0..count { kept[place].key == held[earlier].key }
+      }
+    }
+
     gain = @slots.get(entry.key)
     kept[count] = Entry { key: entry.key, gain }
     count += Int(gain != gains.off)
@@ -73,15 +111,37 @@ fn GainTable.find_cutoff(
   kept: [Entry],
   room: Size,
 ) -> u32 {
+  proved require sorting.is_in_order(kept)
+    and kept.size <= room < @playable_count(input_count, output_count)
+  proved require every entry in kept { entry.key < output_count * input_limit }
+  claim @size_below(input_count, output_count, result) + kept.size - split_at(kept, result) == room
+  claim never panics
+  claim terminates
+
+  proof first_and_last_cutoffs(self, input_count, output_count)
   var low: u32 = 0, high: Size = output_count * input_limit, taken = kept.size
+  spec var low_split = 0
+  spec var high_split = kept.size
   while taken < room {
+    invariant low < high <= output_count * input_limit
+    invariant mixing.is_split(kept, low_split, low) and mixing.is_split(kept, high_split, high)
+    invariant taken == @size_below(input_count, output_count, low) + kept.size - low_split
+      and taken <= room
+    invariant @size_below(input_count, output_count, high) + kept.size - high_split > room
+    decreases high - low
+
+    proof one_more_at_most(self, input_count, output_count, low)
+    prove low_split <= high_split by { splits_are_in_order(kept, low_split, low, high_split, high) }
+    prove high > low + 1
     middle = u32((low + high) / 2)
     size = @count_below(input_count, output_count, middle) + kept.size - split_at(kept, middle)
     if size > room {
       high = middle
+      spec high_split = split_at(kept, middle)
     } else {
       low = middle
       taken = size
+      spec low_split = split_at(kept, middle)
     }
   }
 
@@ -95,6 +155,8 @@ fn GainTable.count_below(
   output_count: PortCount,
   cutoff: u32,
 ) -> Size {
+  claim result == @size_below(input_count, output_count, cutoff)
+
   @slots.count_entries_where(key => is_below(key, input_count, output_count, cutoff))
 }
 
@@ -104,5 +166,8 @@ fn is_below(key: u32, input_count: PortCount, output_count: PortCount, cutoff: u
 
 // Returns where the keys of an ordered list reach the cutoff.
 fn split_at(entries: [Entry], cutoff: u32) -> Size {
+  proved require sorting.is_in_order(entries)
+  claim mixing.is_split(entries, result, cutoff)
+
   entries.partition_point(entry => entry.key < cutoff)
 }

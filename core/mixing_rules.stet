@@ -59,7 +59,7 @@ pub spec fn stored_in(entries: [Entry], key: Int) -> F16 {
 }
 
 // Where a list has a key, or else its size.
-spec fn index_of(entries: [Entry], key: Int) -> Int {
+pub spec fn index_of(entries: [Entry], key: Int) -> Int {
   opaque
 
   claim result == entries.size or (0 <= result < entries.size and entries[result].key == key)
@@ -106,7 +106,7 @@ spec fn Block.is_merged_to(self, merge: Merge, key: Int) -> Bool {
   is_split(@before, merge.in_before, key) and is_split(@after, merge.in_after, key)
 }
 
-spec fn is_split(entries: [Entry], split: Int, key: Int) -> Bool {
+pub spec fn is_split(entries: [Entry], split: Int, key: Int) -> Bool {
   0 <= split <= entries.size
     and every at in 0..entries.size { (entries[at].key < key) == (at < split) }
 }

@@ -352,3 +352,31 @@ pub proof fn counts_add_up(slots: Slots, test: fn(u32) -> Bool, opposite: fn(u32
       == slots.gains[..end].count(gain => gain != off)
   }
 }
+
+// No key has two entries, so a test that passes one more key passes at most one more entry.
+pub proof fn one_key_adds_one(
+  slots: Slots,
+  test: fn(u32) -> Bool,
+  wider: fn(u32) -> Bool,
+  added: u32,
+) {
+  require slots.is_sound(), every key: u32 { key == added or test(key) == wider(key) }
+  claim slots.count_where(wider) <= slots.count_where(test) + 1
+
+  prove every end in 0..=slots.count {
+    range_list(0, end).count(slot => slots.is_taken(slot) and wider(slots.keys[slot]))
+      <= range_list(0, end).count(slot => slots.is_taken(slot) and test(slots.keys[slot]))
+        + Int(slots.slot_of(added) < end)
+  }
+}
+
+// A wanted entry from `start` on is one more than were counted before `start`.
+proof fn later_entry_counts(slots: Slots, test: fn(u32) -> Bool, start: Int, later: Int, end: Int) {
+  require 0 <= start <= end <= slots.count
+  decreases end
+  claim range_list(0, end).count(slot => slots.is_taken(slot) and test(slots.keys[slot]))
+    >= range_list(0, start).count(slot => slots.is_taken(slot) and test(slots.keys[slot]))
+      + Int(start <= later < end and slots.is_taken(later) and test(slots.keys[later]))
+
+  if start < end { later_entry_counts(slots, test, start, later, end - 1) }
+}

@@ -228,6 +228,14 @@ pub fn Slots.copy_entries_where(self, edit into: [Entry], is_wanted: pure fn(u32
       }
     }
 
+    prove if copied == into.size {
+      every later in slot..@count { not (@is_taken(later) and is_wanted(@keys[later])) }
+    } by {
+      prove every later in slot..@count { not (@is_taken(later) and is_wanted(@keys[later])) } by {
+        later_entry_counts(self, is_wanted, slot, later, @count)
+      }
+    }
+
     if copied == into.size { break }
     if not is_wanted(key) { continue }
 
