@@ -140,6 +140,11 @@ pub fn Mixer.mix(edit self, matrix: GainTable, samples: [F32], edit places: [F32
   claim mixing.head.calls.size
     <= 2 * n * (@output_count + (old self).sounding_count() + @sounding_count())
 
+  // Giving out places takes a few passes over the slots, and a lookup for each sounding crosspoint.
+  claim Slots.count_entries_where.calls.size
+    <= if playable > @room { 33 } else { Int(matrix.live_count() > @room) }
+  claim Slots.get.calls.size <= if playable > @room { (old self).sounding_count() } else { 0 }
+
   length = samples.size / @input_count
   if samples.size != @input_count * length or places.size != @output_count.checked_mul(length) {
     fail WrongSize {}
@@ -295,6 +300,38 @@ spec fn Mixer.block_after(self, before: Mixer, samples: [F32]) -> Block {
 // How many live crosspoints have a port at or above these limits.
 pub spec fn GainTable.count_outside(self, input_count: PortCount, output_count: PortCount) -> Int {
   @slots.count_where(key => not has_ports(key, input_count, output_count))
+}
+
+// Two mixers of one size that start a block on the same gains, and follow tables with the same
+// gains, give their places to the same crosspoints. It doesn't matter how the tables were made.
+pub proof fn only_gains_decide_places(
+  before: Mixer,
+  after: Mixer,
+  matrix: GainTable,
+  other_before: Mixer,
+  other_after: Mixer,
+  other_matrix: GainTable,
+  input: Input,
+  output: Output,
+) {
+  require after.follows(before, matrix), other_after.follows(other_before, other_matrix)
+  require (after.input_count, after.output_count, after.room)
+    == (other_after.input_count, other_after.output_count, other_after.room)
+  require every each_input: Input {
+    every each_output: Output {
+      before.gain(each_input, each_output) == other_before.gain(each_input, each_output)
+        and matrix.gain(each_input, each_output) == other_matrix.gain(each_input, each_output)
+    }
+  }
+
+  claim after.gain(input, output) == other_after.gain(input, output)
+
+  if after.gain(input, output) != after.wanted_gain(matrix, input, output) {
+    waits_in_both(before, after, matrix, other_before, other_after, other_matrix, input, output)
+  } else if other_after.gain(input, output)
+      != other_after.wanted_gain(other_matrix, input, output) {
+    waits_in_both(other_before, other_after, other_matrix, before, after, matrix, input, output)
+  }
 }
 
 // An output's sample depends on that output's gains and its sources' samples, and on nothing else.

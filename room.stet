@@ -38,6 +38,7 @@ fn GainTable.fill_scene(
   proved require @playable_count(input_count, output_count) > scene.size
   claim mixing.is_scene(scene, input_count, output_count)
   claim @is_in_turn(input_count, output_count, held, scene)
+  claim Slots.count_entries_where.calls.size <= 32 and Slots.get.calls.size <= held.size
   claim never panics
   claim terminates
 
@@ -76,6 +77,7 @@ simd fn GainTable.copy_still_live(self, held: [Entry], edit kept: [Entry]) -> Si
   require kept.size >= held.size
   proved require sorting.is_in_order(held)
   claim result <= held.size and @is_kept(held, kept[..result])
+  claim Slots.get.calls.size <= held.size
   claim never panics
   claim terminates
 
@@ -115,6 +117,7 @@ fn GainTable.find_cutoff(
     and kept.size <= room < @playable_count(input_count, output_count)
   proved require every entry in kept { entry.key < output_count * input_limit }
   claim @size_below(input_count, output_count, result) + kept.size - split_at(kept, result) == room
+  claim Slots.count_entries_where.calls.size <= 32
   claim never panics
   claim terminates
 
@@ -128,6 +131,8 @@ fn GainTable.find_cutoff(
     invariant taken == @size_below(input_count, output_count, low) + kept.size - low_split
       and taken <= room
     invariant @size_below(input_count, output_count, high) + kept.size - high_split > room
+    invariant Slots.count_entries_where.calls.size <= 32
+      and high - low <= 1 << (32 - Slots.count_entries_where.calls.size)
     decreases high - low
 
     proof one_more_at_most(self, input_count, output_count, low)
