@@ -15,8 +15,6 @@ fn GainTable.count_waiting(
 ) -> Size {
   claim result == max(@live_count() - @count_outside(input_count, output_count) - room, 0)
 
-  proof the_rest_are_outside(self, input_count, output_count)
-
   // This saves a pass over the slots.
   if @live_count() <= room { return 0 }
   max(@slots.count_entries_where(key => has_ports(key, input_count, output_count)) - room, 0)
@@ -82,20 +80,7 @@ simd fn GainTable.copy_still_live(self, held: [Entry], edit kept: [Entry]) -> Si
   claim terminates
 
   var count: Size = 0
-  for at, entry in held {
-    invariant count <= at and sorting.is_in_order(kept[..count])
-    invariant every each in kept[..count] {
-      each.gain == @slots.stored(each.key)
-        and each.gain != gains.off
-        and mixing.index_of(held, each.key) < at
-    }
-
-    invariant every earlier in 0..at {
-      if @slots.stored(held[earlier].key) != gains.off {
-        any place in 0..count { kept[place].key == held[earlier].key }
-      }
-    }
-
+  for entry in held {
     gain = @slots.get(entry.key)
     kept[count] = Entry { key: entry.key, gain }
     count += Int(gain != gains.off)
@@ -136,8 +121,11 @@ fn GainTable.find_cutoff(
     decreases high - low
 
     proof one_more_at_most(self, input_count, output_count, low)
-    prove low_split <= high_split by { splits_are_in_order(kept, low_split, low, high_split, high) }
+    prove low_split <= high_split
+
+    // The scene is too small at `low` and too large at `high`, so there's a cutoff between them.
     prove high > low + 1
+
     middle = u32((low + high) / 2)
     size = @count_below(input_count, output_count, middle) + kept.size - split_at(kept, middle)
     if size > room {

@@ -137,23 +137,6 @@ proof fn parts_make_scene(
       and scene[at].gain != gains.off
       and mixing.stored_in(held, scene[at].key) != gains.off
   }
-
-  prove every at in split..scene.size { has_ports(scene[at].key, input_count, output_count) }
-  prove sorting.is_in_order(scene)
-  prove mixing.is_scene(scene, input_count, output_count)
-  prove every key: u32 {
-    mixing.stored_in(scene, key)
-      == if key < cutoff or mixing.stored_in(held, key) != gains.off {
-        matrix.playable_gain(input_count, output_count, key)
-      } else {
-        gains.off
-      }
-  } by {
-    first = mixing.index_of(scene[..split], key)
-    prove if first < split { scene[first].key == key }
-    later = mixing.index_of(kept, key)
-    prove if skipped <= later < kept.size { scene[later - skipped + split].key == key }
-  }
 }
 
 // Whether `kept` has just those of `held` that are still live, in order, with the table's gains.
@@ -201,21 +184,6 @@ proof fn scene_is_followed(before: Mixer, after: Mixer, matrix: GainTable, is_fu
           == matrix.playable_gain(after.input_count, after.output_count, key).to_f32()
     }
   }
-}
-
-proof fn splits_are_in_order(
-  entries: [Entry],
-  low_split: Int,
-  low: Int,
-  high_split: Int,
-  high: Int,
-) {
-  require low <= high,
-    mixing.is_split(entries, low_split, low),
-    mixing.is_split(entries, high_split, high)
-  claim low_split <= high_split
-
-  prove if high_split < entries.size { entries[high_split].key >= high }
 }
 
 // If the other mixer played a crosspoint that waits in this one, it would also play all that this
