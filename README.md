@@ -38,7 +38,7 @@ fn main() {
 | `live_crosspoints(output)` | Lists the output's live crosspoints, in order of input. | Yes |
 | `resized(slot_count)` | Returns a copy with another number of slots. Fails with `:full` if they're too few. | Yes |
 | `live_count()`, `slot_count()` | Say how full the table is. | No |
-| `Mixer(input_count, output_count, room)` | Makes a mixer whose gains are all zero. It has from 1 to 65,536 ports each way, and takes tables with up to `room` live crosspoints. | Yes |
+| `Mixer(input_count, output_count, room)` | Makes a mixer whose gains are all zero. It has from 1 to 65,536 ports each way, and plays up to `room` live crosspoints. | Yes |
 | `mixer.mix(matrix, samples, edit places)` | Mixes a block, and reports how much of the table it used. Fails with `WrongSize`. | No |
 
 Ports run from 0 to 65,535. `Input` and `Output` are distinct types, so two variables can't be passed
@@ -66,7 +66,7 @@ fn main() {
   match mixer.mix(matrix, samples, edit places) {
     :complete => Console.print("{places}")  // [1, 2, 3, 4, 0, 0, 0, 0]
     :left_out(count) => Log.line("{count} crosspoints have ports that the mixer lacks")
-    :no_room => Log.line("too many crosspoints, so the gains were held")
+    :no_room(count) => Log.line("{count} crosspoints are waiting for a place")
   }
 }
 ```
@@ -90,10 +90,21 @@ changed. In between, it's off the line by at most 5e-7 times the larger gain's s
 A new crosspoint fades in, a cleared one fades out, and another table gives a crossfade. Those that
 are fading out don't count against the room.
 
+**Room.** The mixer has `room` places for live crosspoints. If the table has more, only those that
+don't fit miss out.
+- One that was sounding when the last block ended keeps its place while it's live, and follows its
+  fader.
+- One that's no longer live fades out, and its place is free in that same block.
+- Free places go to the others, lowest output first and then lowest input, and those fade in. The rest
+  wait, unheard, and stay in the table.
+
+So who has a place depends on earlier blocks. For a standby to match the main while some wait, give it
+the same room, and the same gains at each block.
+
 | If | Then |
 |-|-|
-| The table has more live crosspoints than the room | The last block's gains are held, even those that you've since cleared. It reports `:no_room`. |
-| Otherwise, some have a port that the mixer lacks | They're left out. It reports `:left_out(count)`. |
+| Some crosspoints wait | It reports `:no_room(count)`, with the number that wait. |
+| Some have a port that the mixer lacks | They're left out, take no room and don't count as waiting. If none wait, it reports `:left_out(count)`. |
 | An input sample is a NaN or an infinity | It counts as silence. |
 | An output sample's arithmetic overflows | It's zero. |
 | `samples` and `places` don't have the same whole n | It fails with `WrongSize`, and nothing changes. |
@@ -144,6 +155,21 @@ own, on a core that the audio has to itself.
   nothing else took 6.4 ms. A host can avoid that with the processor's flush-to-zero mode, which makes
   such values zero. Set it the same way on the main and the standby, or their bits can differ.
 
+**While some crosspoints wait,** a block takes longer. These are medians for the first row's router,
+with room for 32,768, and 48 samples that last 1 ms. In the same runs, a steady table that fits took
+0.60 ms.
+
+| Waiting | Slots | No place is free | One place changes hands | Every source replaced |
+|-:|-:|-:|-:|-:|
+| **10** | **65,536** | **0.87 ms** | **1.4 ms** | **1.9 ms** |
+| 32,768 | 131,072 | 1.2 ms | 2.7 ms | 3.1 ms |
+| 32,768 | 65,536, all taken | 11 ms | 11 ms | 12 ms |
+| 1,000,000 | 2,097,152 | 2.0 ms | 34 ms | 37 ms |
+
+Each such block looks up every sounding crosspoint, which is slow in a table that's nearly full. One
+that gives out a place also makes up to 32 quick passes over the slots, to find who's next. So at this
+size it misses its millisecond, even with only a few waiting.
+
 A mixer takes 18 bytes for each crosspoint of its room, and 8 for each input or each output, whichever
 are more. That's 608 KiB for the first row's router, and 1.6 MiB for the last row's, besides the table
 and your samples. Like a new table, a new mixer can take page faults.
@@ -178,16 +204,24 @@ These hold for every table size and every secret.
 ### The mixer
 - Every output sample is, bit for bit, the sum of that output's sources that's described under Mixing,
   by the formula for fades. It's never a NaN or an infinity.
-- A new mixer's gains are zero, and a block ends on the table's gains for the ports that the mixer has.
-  If there's no room, or no sample, the gains stay as they were.
+- A new mixer's gains are zero. A block ends on the table's gains for the ports that the mixer has,
+  except that one which waits is at zero. If there's no sample, the gains stay as they were.
+- However many crosspoints the table has, a block with samples ends with every cleared one at zero,
+  and with every one that was sounding at the table's gain.
+- None waits unless every place is taken, and free places go in order of output and then of input.
+- Two mixers with the same ports and room, which start a block on the same gains and whose tables have
+  the same gains, give their places to the same crosspoints.
 - An output depends only on its own gains and its sources' samples. So no other input reaches it, and
   the secret, the slot count and the order of changes make no difference.
 - A crosspoint whose gain is zero at both ends of a block isn't a source, and an output that has no
   source is zero.
 - `mix` fails exactly when a size is wrong, and then changes neither the mixer nor the places.
-  Otherwise its report is right, and so is the number left out.
+  Otherwise its report is right, and so is the number that wait or are left out.
 - A block looks for a next source at most n × (outputs + sounding) times, where `sounding` is the
   number of nonzero gains at its start plus the number at its end.
+- To give out places, a block makes at most 33 counting passes over the slots, and one lookup for each
+  crosspoint that was sounding. If none waits, it makes no lookup and at most one such pass, which is
+  only for a table with more live crosspoints than the room.
 - The mixer's lists have one item for each crosspoint of its room, or for each port.
 
 ### Both
@@ -200,9 +234,9 @@ callback too, as the demo does.
 ### Where the proofs stop
 - They take std's SipHash and its conversion to and from 16-bit floats as given.
 - They take the processor to be in its usual floating-point mode, without flush-to-zero.
-- The limits on work count windows, probes, single slots and searches for a source, and wouldn't see a
-  loop that used none of them. The times above are only measured, and so are the bytes that a table or
-  a mixer takes.
+- The limits on work count windows, probes, single slots, lookups, counting passes and searches for a
+  source, and wouldn't see a loop that used none of them. The times above are only measured, and so
+  are the bytes that a table or a mixer takes.
 - They don't say that entries are close to their homes, which depends on the hash and on the secret
   staying secret. Nor do they limit the work of resizing, or of `set` and `clear` in a full table.
   In one that's nearly full, their limit can be most of the table.
@@ -216,12 +250,13 @@ callback too, as the demo does.
 - That it stays small on a live crosspoint too, in a half-full table.
 - That the formula for fades gives exactly the new gain at the last sample and when nothing changes,
   and that it stays close to the line and never turns back.
-- That all of a block's work, with its sorting, doesn't grow with inputs times outputs or unused room.
+- That all of a block's work, with its sorting, doesn't grow with inputs times outputs or unused room,
+  or with free places times waiting crosspoints.
 - That swapped ports don't compile.
 
 The tests also compare the table with a full grid, and run the built package with a million live
 crosspoints. They compare the mixer with one that goes through every crosspoint, and run the built
-mixer with 65,536 ports, and beside a standby.
+mixer with 65,536 ports, with a million crosspoints waiting, and beside a standby.
 
 ### Checked at run time
 A call panics unless a secret has 16 bytes, a slot count is a power of two in range, the number in
