@@ -175,7 +175,8 @@ are more. That's 608 KiB for the first row's router, and 1.6 MiB for the last ro
 and your samples. Like a new table, a new mixer can take page faults.
 
 ## What's proved
-These hold for every table size and every secret.
+These hold for every table size and every secret. A search for a crosspoint starts at its *home
+slot*, which the hash picks, and each single slot that it visits is a *probe*.
 
 ### The table
 - Unpacking a packed pair gives back exactly its input and output, for all ports below the limits.
@@ -185,46 +186,51 @@ These hold for every table size and every secret.
 - A crosspoint takes a slot exactly while its gain isn't zero. `set` fails only if the rounded gain
   isn't finite, or if it needs a new slot and none is free, and then it changes nothing.
 - `set` never refuses a gain of zero, and never calls a gain invalid if its size is at most 65,504.
-  Such a gain reads back within one part in 2,048, plus 3e-8, and never with the opposite sign.
+  Once it's set, such a gain reads back within one part in 2,048, plus 3e-8, and never with the
+  opposite sign.
 - `gain` never returns a NaN or an infinity.
 - `live_crosspoints` lists exactly the output's live crosspoints, with their gains, once each and in
   order of input.
 - `resized` keeps every gain, and fails only if there would be fewer slots than live crosspoints.
 - A table hashes with all 16 bytes of the secret that it was given. `set`, `clear` and `resized`
   keep that secret.
-- A read stops at the first slot that shows whether the crosspoint is there. If it has to pass n slots
-  to get there, it compares at most n / 8 + 1 windows of eight slots, and probes at most n + 1 single
-  ones. Even in a full table, n is at most one more than the farthest that any entry is from its home
-  slot.
-- While a slot is free, `set` and `clear` make at most n + 2 probes, where n is the number of taken
-  slots in a row from the crosspoint's home slot on.
-- Besides its quick pass over the whole table, `live_crosspoints` reads at most 64 single slots for
-  each crosspoint that it lists.
 
 ### The mixer
 - Every output sample is, bit for bit, the sum of that output's sources that's described under Mixing,
   by the formula for fades. It's never a NaN or an infinity.
-- A new mixer's gains are zero. A block ends on the table's gains for the ports that the mixer has,
-  except that one which waits is at zero. If there's no sample, the gains stay as they were.
-- However many crosspoints the table has, a block with samples ends with every cleared one at zero,
-  and with every one that was sounding at the table's gain.
+- A new mixer's gains are zero. A block with samples ends on the table's gains, for the ports that the
+  mixer has, except that a crosspoint that waits is at zero. A block of no samples changes no gain.
+- However many crosspoints the table has, one that you cleared is down to zero after one block with
+  samples. One that's sounding and still live keeps its place, and follows its fader.
 - None waits unless every place is taken, and free places go in order of output and then of input.
-- Two mixers with the same ports and room, which start a block on the same gains and whose tables have
-  the same gains, give their places to the same crosspoints.
-- An output depends only on its own gains and its sources' samples. So no other input reaches it, and
-  the secret, the slot count and the order of changes make no difference.
-- A crosspoint whose gain is zero at both ends of a block isn't a source, and an output that has no
-  source is zero.
+- A crosspoint whose gain is zero at both ends of a block isn't heard, and an output that has no other
+  kind is silent.
+- An output depends only on the mixer's gains for it and on its sources' samples. No other input
+  reaches it.
+- Two mixers with the same ports and room stay alike, bit for bit, if they start on the same gains and
+  get the same samples and table gains in every block. The secret, the slot count and the order of the
+  changes between two blocks make no difference. This doesn't cover a standby that starts late, or
+  gets a change in another block: while any crosspoint waits, it can play other ones than the main.
 - `mix` fails exactly when a size is wrong, and then changes neither the mixer nor the places.
   Otherwise its report is right, and so is the number that wait or are left out.
-- A block looks for a next source at most n × (outputs + sounding) times, where `sounding` is the
-  number of nonzero gains at its start plus the number at its end.
+
+### Limits on work
+- A read goes no farther than it must to tell whether the crosspoint is there. To pass n slots, it
+  compares at most n / 8 + 1 windows of eight slots, and makes at most n + 1 probes. Even in a full
+  table, n is at most one more than the farthest that any entry is from its home slot.
+- While a slot is free, `set` and `clear` make at most n + 2 probes, where n is the number of taken
+  slots in a row from the crosspoint's home slot on.
+- A block of n samples looks for an output's next source at most n × (outputs + sounding) times, where
+  `sounding` is the number of nonzero gains at its start plus the number at its end.
 - To give out places, a block makes at most 33 counting passes over the slots, and one lookup for each
   crosspoint that was sounding. If none waits, it makes no lookup and at most one such pass, which is
   only for a table with more live crosspoints than the room.
-- The mixer's lists have one item for each crosspoint of its room, or for each port.
+- Besides its quick pass over the table, the scan inside `live_crosspoints` reads at most 64 single
+  slots for each crosspoint that it finds. The work of the whole call is only tested, on outputs with
+  nothing live.
+- Each of the mixer's lists is as long as its room, or as its larger number of ports.
 
-### Both
+### Panics, hangs and allocation
 No call in the list of calls panics or hangs, if its arguments are valid and memory doesn't run out.
 
 The compiler also checks that the calls marked "No" above never allocate or free. It checks this
