@@ -157,6 +157,28 @@ test "an input that isn't finite is silence, and so is an output that overflows"
     == [[0.5, 0.5, 1.0, 0.0]]
 }
 
+const floor: F32 = F32(1).ldexp(-50)
+
+test "a sample below 2^-50 is silence, and one at it is mixed" {
+  var mixer = Mixer(3, 2, 2)
+  matrix = table_of(8, secret, [(0, 0, 1.0), (1, 1, 0.5)])
+  mixer.settle(matrix)
+  first: List<F32> = [1e-40, -2e-38, floor / 2.0, floor]
+  second: List<F32> = [floor, -floor, floor.nextafter(0.0), 8.0]
+  expect mixer.play(matrix, first + second + steady([16.0]))
+    == [[0.0, 0.0, 0.0, floor], [floor / 2.0, -floor / 2.0, 0.0, 4.0]]
+}
+
+test "it's the input that counts as silence, whatever its gain makes of it" {
+  var mixer = Mixer(3, 2, 2)
+  var matrix = table_of(8, secret, [(0, 0, F32(1).ldexp(-24)), (1, 1, 65_504.0)])
+  mixer.settle(matrix)
+  matrix.clear(0, 0)
+  step = F32(1).ldexp(-76)
+  expect mixer.play(matrix, steady([floor, floor / 2.0, 16.0]))
+    == [[3.0 * step, 2.0 * step, step, 0.0], [0.0, 0.0, 0.0, 0.0]]
+}
+
 test "an overflow isn't undone by a later source" {
   var mixer = Mixer(3, 1, 3)
   matrix = table_of(4, secret, [(0, 0, 1.0), (1, 0, 1.0), (2, 0, 2.0)])

@@ -1,0 +1,89 @@
+// Times the built mixer on quiet inputs. Some processors are ten times slower on subnormal numbers,
+// which a count of instructions wouldn't show.
+
+import crosspoint { GainTable, Input, Mixer, Output, slots_for }
+import random
+
+// A block may take this many times as long as one of noise.
+const slack = 1.4
+
+// Each output has 8 sources, and input 0 is one of them.
+fn scene(port_count: Int, gain: F32) -> GainTable {
+  var rng = random.new(1), matrix = GainTable(slots_for(port_count * 8), [u8(7); 16])
+  if gain == 0.0 { return matrix }
+  for output in 0..port_count {
+    matrix.set(0, Output(output), gain)
+    while matrix.live_count() < (output + 1) * 8 {
+      matrix.set(Input(rng.below(port_count)), Output(output), gain)
+    }
+  }
+
+  matrix
+}
+
+// Every gain goes from the one in `from` to the one in `to`, in each block that's timed.
+type Router {
+  mixer: Mixer,
+  from: GainTable,
+  to: GainTable,
+  noise: List<F32>,
+  samples: List<F32>,
+  places: List<F32>,
+}
+
+fn Router.new(port_count: Int, length: Int, from: F32, to: F32) -> Router {
+  var rng = random.new(2)
+  noise = List.filled_by(port_count * length, _ => F32(rng.normal()))
+  Router {
+    mixer: Mixer(port_count, port_count, port_count * 8),
+    from: scene(port_count, from),
+    to: scene(port_count, to),
+    noise,
+    samples: noise,
+    places: noise,
+  }
+}
+
+// Times a block in which the first few inputs stay at a level, and the others carry noise.
+fn Router.time(edit self, quiet_count: Int, level: F32) -> F64 {
+  @samples[..].copy_from(@noise)
+  _ = @mixer.mix(@from, @samples, edit @places)
+  @samples[..quiet_count * @noise.size / @mixer.input_count].fill(level)
+  start = Clock.monotonic()
+  _ = @mixer.mix(@to, @samples, edit @places)
+  (Clock.monotonic() - start).float_seconds()
+}
+
+// The machine may be busy, so each quiet block is timed just after one of noise, and the median of
+// their ratios is judged. This leaves a quiet block's output in `places`.
+fn Router.check_time(edit self, quiet_count: Int, level: F32, what: Str) {
+  var ratios = List<F64>()
+  for _ in 0..51 {
+    ordinary = @time(0, 0.0)
+    ratios.push(@time(quiet_count, level) / ordinary)
+  }
+
+  ratio = ratios.sorted()[ratios.size / 2]
+  if ratio > slack {
+    Log.line("{what} at {level} took {ratio.to_fixed(1)} times as long as noise")
+    panic("a quiet block was slow")
+  }
+}
+
+fn check_large_router() {
+  var router = Router(4096, 48, 0.5, 0.5)
+  router.check_time(1, 1e-40, "one input")
+
+  for gain in [F32(0.5), 0.001] {
+    router = Router(4096, 48, gain, gain)
+    for level in [F32(1e-40), 2e-38, 1e-36] {
+      router.check_time(4096, level, "every input")
+      if router.places.any(place => place != 0.0) { panic("a silent input was heard") }
+    }
+  }
+
+  router = Router(4096, 48, F32(1).ldexp(-24), 0.0)
+  router.check_time(4096, F32(1).ldexp(-50), "the faintest fade")
+}
+
+fn main() { check_large_router() }
