@@ -282,7 +282,7 @@ fn PlainMixer.mix(edit self, matrix: GainTable, samples: [F32]) -> (List<F32>, M
       for input, end in ends {
         gain = if k == n { end } else { end + (starts[input] - end) * (F32(n - k) / F32(n)) }
         sample = samples[input * n + k - 1]
-        if sample.is_finite() { sum += sample * gain }
+        if sample.is_finite() and sample.abs() >= floor { sum += sample * gain }
       }
 
       places.push(if sum.is_finite() { sum } else { 0.0 })
@@ -310,11 +310,17 @@ fn check_block(edit mixer: Mixer, edit plain: PlainMixer, matrix: GainTable, sam
   expect places.map(place => place.bits()) == expected.map(place => place.bits())
 }
 
-// Mostly these differ widely in size, so that the order of adding them shows.
+// Mostly these differ widely in size, so that the order of adding them shows. In a quiet block,
+// they're on both sides of 2^-50.
 fn random_samples(edit rng: random.Rng, count: Size) -> List<F32> {
   odd: [F32; 7] = [F32.nan(), F32.infinity(), -F32.infinity(), 3e38, -3e38, -0.0, 1e-42]
+  scale = if rng.chance(0.25) { -60 } else { 0 }
   List.filled_by(count, _ => {
-    if rng.chance(0.05) { odd[rng.below(7)] } else { F32(rng.normal()).ldexp(rng.below(20)) }
+    if rng.chance(0.05) {
+      odd[rng.below(7)]
+    } else {
+      F32(rng.normal()).ldexp(scale + rng.below(20))
+    }
   })
 }
 

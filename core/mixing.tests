@@ -58,6 +58,26 @@ test "every gain is exact at the end of a fade, and at every sample while it sta
   for at, place in places { expect place == live[at / 3] }
 }
 
+// Arithmetic on subnormal numbers is what makes a block slow, though only on some processors. Here
+// output 0 shows one product, and output 1 what's left when two of them nearly cancel.
+test "no input, however quiet, makes a subnormal product or sum" {
+  (from, to) = (each(awkward_gains), each(awkward_gains + [-awkward_gains[1]]))
+  sources: List<(Input, Output)> = [(0, 0), (0, 1), (1, 1)]
+  before =
+    sources.map(((input, output)) => entry(input, output, from)).filter(each => each.gain != off)
+  after =
+    sources.map(((input, output)) => entry(input, output, to)).filter(each => each.gain != off)
+  for length in [1, 7, 65] {
+    var places = List.filled(2 * length, F32(9))
+    for exponent in -149..=0 {
+      level = F32(1).ldexp(exponent)
+      samples = List.filled(length, level) + List.filled(length, -level.nextafter(2.0))
+      Block { input_count: 2, output_count: 2, length, before, after, samples }.mix(edit places)
+      expect places.all(place => place == 0.0 or place.abs() >= F32.smallest_normal())
+    }
+  }
+}
+
 test "sources that come, go and stay each reach their own output" {
   before = [entry(0, 0, 1.0), entry(2, 0, 1.0), entry(1, 3, 1.0)]
   after = [entry(1, 0, 1.0), entry(2, 0, 1.0), entry(0, 2, 1.0)]

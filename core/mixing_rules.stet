@@ -19,9 +19,12 @@ spec fn Block.sum(self, output: Int, at: Int, inputs: Int) -> F32 {
   input = inputs - 1
   if not @is_source(input, output) { return @sum(output, at, input) }
 
-  sample = @sample(input, at)
-  @sum(output, at, input)
-    + (if sample.is_finite() { sample } else { 0.0 }) * @gain(input, output, at)
+  @sum(output, at, input) + counted(@sample(input, at)) * @gain(input, output, at)
+}
+
+// What an input sample counts as. The number is 2^-50.
+pub spec fn counted(sample: F32) -> F32 {
+  if not sample.is_finite() or sample.abs() < 8.881_784e-16 { 0.0 } else { sample }
 }
 
 pub spec fn Block.sample(self, input: Int, at: Int) -> F32 {

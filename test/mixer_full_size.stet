@@ -77,6 +77,7 @@ fn check_million_waiting(secret: [u8]) {
 }
 
 const port_count = 4096
+const floor: F32 = F32(1).ldexp(-50)
 
 // One output's samples, from its sources in the console's lists.
 fn plain_output(before: GainTable, after: GainTable, samples: [F32], output: Output) -> List<F32> {
@@ -89,7 +90,7 @@ fn plain_output(before: GainTable, after: GainTable, samples: [F32], output: Out
     for input in inputs {
       (from, to) = (before.gain(Input(input), output), after.gain(Input(input), output))
       sample = samples[input * n + at]
-      if sample.is_finite() {
+      if sample.is_finite() and sample.abs() >= floor {
         sum += sample * (to + (from - to) * (F32(n - at - 1) / F32(n)))
       }
     }
@@ -128,7 +129,7 @@ fn check_main_and_standby(edit rng: random.Rng, room: Size, standby_room: Size, 
   var mixer = Mixer(port_count, port_count, room)
   var standby = Mixer(port_count, port_count, standby_room)
   var placed = copy matrix
-  odd: [F32; 4] = [F32.nan(), -F32.infinity(), 3e38, 1e-42]
+  odd: [F32; 6] = [F32.nan(), -F32.infinity(), 3e38, 1e-42, -floor, floor.nextafter(0.0)]
   for length in lengths {
     // About 8 of each output's sources are live.
     var changes = List<(Input, Output, F32)>()
@@ -142,7 +143,7 @@ fn check_main_and_standby(edit rng: random.Rng, room: Size, standby_room: Size, 
     for (input, output, gain) in reverse changes { standby_matrix.set(input, output, gain) }
 
     samples = List.filled_by(port_count * length, _ => {
-      if rng.chance(0.02) { odd[rng.below(4)] } else { F32(rng.normal()) }
+      if rng.chance(0.02) { odd[rng.below(6)] } else { F32(rng.normal()) }
     })
 
     before = copy placed

@@ -86,4 +86,21 @@ fn check_large_router() {
   router.check_time(4096, F32(1).ldexp(-50), "the faintest fade")
 }
 
-fn main() { check_large_router() }
+// An input dies away to nothing, at steady gains and in fades to and through zero. There's a length
+// for each width of strip, since each has its own machine code.
+fn check_every_level() {
+  least = F32(1).ldexp(-24)
+  for length in [3, 4, 16, 32, 48, 64] {
+    for (from, to) in [(F32(1), F32(1)), (least, F32(0)), (-least, least)] {
+      var router = Router(64, length, from, to)
+      for exponent in reverse -150..=0 {
+        router.check_time(64, F32(1.1).ldexp(exponent), "{length} samples from {from} to {to}")
+      }
+    }
+  }
+}
+
+fn main() {
+  check_large_router()
+  check_every_level()
+}
