@@ -30,6 +30,7 @@
 12. However many crosspoints the table has, one that I cleared is silent after one block of audio.
 13. A live crosspoint that's sounding is never dropped to make way for another.
 14. No crosspoint waits while a place is free.
+15. However quiet my inputs get, a block takes about as long as one of ordinary audio.
 
 ## Other rules
 These were open questions, and the owner has decided them.
@@ -40,4 +41,3 @@ These were open questions, and the owner has decided them.
 - Every slot can be used, though a full table is slow.
 - A page fault isn't an allocation.
 - A block of no samples changes nothing, and reports what a longer one would.
-- Subnormal samples are mixed exactly.

@@ -106,6 +106,7 @@ the same room, and the same gains at each block.
 | Some crosspoints wait | It reports `:no_room(count)`, with the number that wait. |
 | Some have a port that the mixer lacks | They're left out, take no room and don't count as waiting. If none wait, it reports `:left_out(count)`. |
 | An input sample is a NaN or an infinity | It counts as silence. |
+| An input sample's size is below 2^-50 (about -301 dB) | It counts as silence. An output may still be smaller than that. |
 | An output sample's arithmetic overflows | It's zero. |
 | `samples` and `places` don't have the same whole n | It fails with `WrongSize`, and nothing changes. |
 | n is 0 | Nothing changes. It reports what a longer block would. |
@@ -151,9 +152,8 @@ own, on a core that the audio has to itself.
 
 - Each block reads every slot, at about 1.3 ns each, and sorts the live crosspoints. That's about half
   of the first row's time. So don't make a table much larger than `slots_for` says.
-- Subnormal samples, which are those below about 1e-38, are slow on this processor. A block with
-  nothing else took 6.4 ms. A host can avoid that with the processor's flush-to-zero mode, which makes
-  such values zero. Set it the same way on the main and the standby, or their bits can differ.
+- A block of quiet inputs takes as long as one of noise, and the host needn't set any mode. Samples
+  below 2^-50 count as silence, which keeps the arithmetic clear of slow, subnormal numbers.
 
 **While some crosspoints wait,** a block takes longer. These are medians for the first row's router,
 with room for 32,768, and 48 samples that last 1 ms. In the same runs, a steady table that fits took
@@ -197,7 +197,8 @@ slot*, which the hash picks, and each single slot that it visits is a *probe*.
 
 ### The mixer
 - Every output sample is, bit for bit, the sum of that output's sources that's described under Mixing,
-  by the formula for fades. It's never a NaN or an infinity.
+  by the formula for fades. An input sample counts as silence just when it's a NaN, an infinity or
+  below 2^-50 in size. An output is never a NaN or an infinity.
 - A new mixer's gains are zero. A block with samples ends on the table's gains, for the ports that the
   mixer has, except that a crosspoint that waits is at zero. A block of no samples changes no gain.
 - However many crosspoints the table has, one that you cleared is down to zero after one block with
@@ -258,6 +259,8 @@ callback too, as the demo does.
   and that it stays close to the line and never turns back.
 - That all of a block's work, with its sorting, doesn't grow with inputs times outputs or unused room,
   or with free places times waiting crosspoints.
+- That quiet inputs make no subnormal product or sum, and that a block of them takes at most 1.4 times
+  as long as one of noise, at every power of two down to zero.
 - That swapped ports don't compile.
 
 The tests also compare the table with a full grid, and run the built package with a million live

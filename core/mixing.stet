@@ -14,6 +14,11 @@ pub type PortCount = Int where 1 <= it <= pairs.input_limit
 const lookahead = 8
 const samples_per_line = 16
 
+// An input sample that's smaller than this, 2^-50, is silence. Some processors are ten times slower
+// on subnormal numbers, which are those below 2^-126, so it leaves room for the smallest gain of a
+// fade, and for the rounding of a sum.
+const quietest: F32 = 8.881_784e-16
+
 // What a block is mixed from.
 // - `before` and `after` have the gains at its start and its end, in order of key.
 // - `samples` has `length` samples for the first input, then as many for the next, and so on.
@@ -161,14 +166,11 @@ inline fn add_source<width>(
 ) {
   require source.size == width
   claim every lane in 0..width {
-    identical(
-      sums[lane],
-      (old sums)[lane] + finite_or_zero(source[lane]) * faded(from, to, shares[lane]),
-    )
+    identical(sums[lane], (old sums)[lane] + counted(source[lane]) * faded(from, to, shares[lane]))
   }
 
   for lane in 0..width {
-    sums[lane] += finite_or_zero(source[lane]) * faded(from, to, shares[lane])
+    sums[lane] += audible_or_zero(source[lane]) * faded(from, to, shares[lane])
   }
 }
 
@@ -196,6 +198,10 @@ inline fn share_to_go(at: Int, length: Size) -> F32 { F32(length - 1 - at) / F32
 
 // This works back from the new gain, so that it's exact when the fade ends and when there is none.
 inline fn faded(from: F32, to: F32, share_to_go: F32) -> F32 { to + (from - to) * share_to_go }
+
+inline fn audible_or_zero(sample: F32) -> F32 {
+  if sample.is_finite() and sample.abs() >= quietest { sample } else { 0.0 }
+}
 
 inline fn finite_or_zero(sample: F32) -> F32 {
   if sample.is_finite() { sample } else { 0.0 }
