@@ -1,5 +1,6 @@
-// Times the built mixer on quiet inputs. Some processors are ten times slower on subnormal numbers,
-// which a count of instructions wouldn't show.
+// Times the mixer on quiet inputs, and panics if they slow it. Some processors are ten times slower
+// on subnormal numbers, which a count of instructions wouldn't show. test/quiet_inputs.sh runs
+// this.
 
 import crosspoint { GainTable, Input, Mixer, Output, slots_for }
 import random
