@@ -1,13 +1,7 @@
 # Notes
 
 ## Open questions about the spec
-- **Who gets a free place, if more want one than fit?** That isn't said, and rule 10 leaves only the
-  ports and gains to choose by. So the lowest output goes first, and then the lowest input, however
-  long the others have waited.
-- **Does rule 10 cover a standby that has played other blocks than the main?** It's taken to be about
-  two mixers of one size whose tables have the same gains at each block. Rule 13 gives a place to
-  whichever crosspoint sounded first. So if a standby starts late, or gets a change in another block,
-  it can play other crosspoints than the main for as long as any wait.
+None.
 
 ## Rules that must always hold
 1. Audio never goes to the wrong port: a packed pair unpacks to exactly the input and output that it
@@ -25,12 +19,17 @@
 9. An output carries exactly its own sources at their gains, and nothing from any other input. A
    crosspoint that I cleared is silent once its fade is over, and one that waits is unheard.
 10. My main and standby routers sound the same, bit for bit: the mix depends on the gains and samples,
-    and never on the secret, the slot count or the order in which I made the changes.
+    and never on the secret, the slot count or the order in which I made the changes. While some
+    crosspoints wait, that's only promised of a standby that has the same room, starts from the same
+    mixer gains, and gets the same table gains at each block.
 11. Mixing never allocates, frees, panics or hangs, and never puts out a NaN or an infinity.
 12. However many crosspoints the table has, one that I cleared is silent after one block of audio.
 13. A live crosspoint that's sounding is never dropped to make way for another.
 14. No crosspoint waits while a place is free.
 15. However quiet my inputs get, a block takes about as long as one of ordinary audio.
+16. A mixer that takes over from one with the same room plays just what that one would have. With
+    another room, nothing that the other was playing dips or jumps.
+17. Taking over never allocates, frees, panics or hangs.
 
 ## Other rules
 These were open questions, and the owner has decided them.
@@ -38,6 +37,7 @@ These were open questions, and the owner has decided them.
 - A table never grows by itself. A full one refuses a new crosspoint.
 - A gain that rounds to zero in 16 bits turns its crosspoint off. A NaN, or a gain that rounds to
   infinity, is refused.
-- Every slot can be used, though a full table is slow.
+- Every slot can be used, though a full table is slow, for the mixer too.
 - A page fault isn't an allocation.
 - A block of no samples changes nothing, and reports what a longer one would.
+- Free places go to the lowest output and then the lowest input, however long the others have waited.
