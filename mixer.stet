@@ -21,6 +21,20 @@ WrongSize is Shown {
   }
 }
 
+// Why a mixer can't take over from another.
+// - `other_ports`: they have different numbers of inputs or of outputs.
+// - `too_little_room`: the ports match, but more crosspoints are sounding than it has room for.
+pub type TakeoverRefusal = other_ports | too_little_room
+
+TakeoverRefusal is Shown {
+  fn text(self) -> Text {
+    match self {
+      :other_ports => "the mixers have different numbers of inputs or outputs"
+      :too_little_room => "more crosspoints are sounding than the mixer has room for"
+    }
+  }
+}
+
 pub type Mixer {
   pub readonly input_count: PortCount,
   pub readonly output_count: PortCount,
@@ -64,6 +78,37 @@ pub fn Mixer.new(input_count: PortCount, output_count: PortCount, room: Size) ->
     spare: List.filled(room, blank),
     cursors: List.filled(max(input_count, output_count), Size(0)),
   }
+}
+
+// Forgets this mixer's gains, and carries on from those on which the other's last block ended. The
+// crosspoints that were sounding there keep their places. Call it between two blocks.
+pub fn Mixer.take_over(edit self, other: Mixer) fails TakeoverRefusal {
+  claim (@input_count, @output_count, @room) == (old @input_count, old @output_count, old @room)
+  claim if @input_count != other.input_count or @output_count != other.output_count {
+    fails :other_ports
+  } else if other.sounding_count() > @room {
+    fails :too_little_room
+  } else {
+    succeeds
+  }
+
+  claim if succeeds {
+    @sounding_count() == other.sounding_count() and every input: Input {
+      every output: Output { @gain(input, output) == other.gain(input, output) }
+    }
+  } else {
+    identical(self, old self)
+  }
+
+  claim never allocates
+  claim never frees
+  claim never panics
+  claim terminates
+
+  if (@input_count, @output_count) != (other.input_count, other.output_count) { fail :other_ports }
+  if other.held_count > @room { fail :too_little_room }
+  @held[..other.held_count].copy_from(other.held[..other.held_count])
+  @held_count = other.held_count
 }
 
 // Mixes a block, in which each gain moves from where the last block left it to the table's. If the

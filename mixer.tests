@@ -210,6 +210,75 @@ test "a wrong size says what was wrong" {
   expect "{WrongSize {}}" == "a block needs the same number of samples for every input and output"
 }
 
+// Returns a mixer with room for 1 that's playing 2→1 while 0→0 waits, and its table.
+fn crowded_mixer() -> (Mixer, GainTable) {
+  var mixer = Mixer(3, 2, 1), matrix = table_of(8, secret, [(2, 1, 1.0)])
+  mixer.settle(matrix)
+  matrix.set(0, 0, 1.0)
+  _ = mixer.play(matrix, rising, :no_room(1))
+  (mixer, matrix)
+}
+
+test "a mixer with more room takes over without a dip, and fades in what was waiting" {
+  (crowded, matrix) = crowded_mixer()
+  var mixer = Mixer(3, 2, 8)
+  mixer.take_over(crowded)
+  expect mixer.play(matrix, rising) == [[1.0, 2.0, 3.0, 4.0], [16.0, 16.0, 16.0, 16.0]]
+}
+
+test "a mixer that takes over forgets its own gains, and fades out the other's" {
+  var (crowded, matrix) = crowded_mixer()
+  var mixer = Mixer(3, 2, 8)
+  mixer.settle(table_of(8, secret, [(1, 0, 1.0)]))
+  mixer.take_over(crowded)
+  matrix.clear(2, 1)
+  expect mixer.play(matrix, rising) == [[1.0, 2.0, 3.0, 4.0], [12.0, 8.0, 4.0, 0.0]]
+}
+
+test "a standby that takes over plays what the main does, while a crosspoint waits" {
+  var (mixer, matrix) = crowded_mixer()
+  var standby = Mixer(3, 2, 1)
+  standby.take_over(mixer)
+  heard: List<List<F32>> = [[0.0, 0.0, 0.0, 0.0], [16.0, 16.0, 16.0, 16.0]]
+  expect standby.play(matrix, rising, :no_room(1)) == heard
+  expect mixer.play(matrix, rising, :no_room(1)) == heard
+}
+
+// Returns a mixer with room for 8 that's playing 0→0 and 2→1, and its table.
+fn roomy_mixer() -> (Mixer, GainTable) {
+  var mixer = Mixer(3, 2, 8)
+  matrix = table_of(8, secret, [(0, 0, 1.0), (2, 1, 1.0)])
+  mixer.settle(matrix)
+  (mixer, matrix)
+}
+
+test "a mixer with too little room can't take over, and plays on as it was" {
+  var mixer = Mixer(3, 2, 1)
+  matrix = table_of(8, secret, [(1, 0, 1.0)])
+  mixer.settle(matrix)
+  expect mixer.take_over(roomy_mixer().0) fails :too_little_room
+  expect mixer.play(matrix, rising) == [[8.0, 8.0, 8.0, 8.0], [0.0, 0.0, 0.0, 0.0]]
+}
+
+test "a mixer with other ports can't take over, whatever its room" {
+  (input_count, output_count) = each((4, 2), (3, 3), (2, 2), (3, 1), (2, 3))
+  var mixer = Mixer(input_count, output_count, each(8, 1))
+  expect mixer.take_over(roomy_mixer().0) fails :other_ports
+}
+
+test "a mixer with just enough room takes over from a larger one" {
+  (roomy, matrix) = roomy_mixer()
+  var mixer = Mixer(3, 2, 2)
+  mixer.take_over(roomy)
+  expect mixer.play(matrix, rising) == [[4.0, 4.0, 4.0, 4.0], [16.0, 16.0, 16.0, 16.0]]
+}
+
+test "a refused takeover says why" {
+  expect "{TakeoverRefusal.other_ports}" == "the mixers have different numbers of inputs or outputs"
+  expect "{TakeoverRefusal.too_little_room}"
+    == "more crosspoints are sounding than the mixer has room for"
+}
+
 // The claim only counts the searches for sources. A test's CPU time is counted in calls and loop
 // passes, so it sees all the work, on any machine. These blocks take under 10 ms.
 test "a block's work doesn't grow with inputs times outputs, or with unused room" {
