@@ -372,6 +372,13 @@ fn PlainMixer.mix(edit self, matrix: GainTable, samples: [F32]) -> (List<F32>, M
   )
 }
 
+// Returns whether there was room.
+fn PlainMixer.take_over(edit self, other: PlainMixer) -> Bool {
+  if other.ended_on.sum(row => row.count(gain => gain != 0.0)) > @room { return false }
+  @ended_on = other.ended_on
+  true
+}
+
 fn check_block(edit mixer: Mixer, edit plain: PlainMixer, matrix: GainTable, samples: [F32]) {
   (expected, report) = plain.mix(matrix, samples)
   var places = List.filled(expected.size, F32.nan())
@@ -435,5 +442,31 @@ test "it agrees with the plain version at every length, while a busy patch chang
     }
 
     check_block(edit mixer, edit plain, matrix, random_samples(edit rng, input_count * length))
+  }
+}
+
+// Each has its own table, so it has gains of its own to forget, or to keep if it's refused.
+test "two mixers that take over from each other agree with the plain version" {
+  rooms = [each(0, 3, 6, 13), each(3, 6, 24)]
+  var rng = random.new(rooms[0]), matrices = List.filled(2, GainTable(32, secret))
+  var mixers = rooms.map(room => Mixer(4, 5, room))
+  var plains = rooms.map(room => PlainMixer(4, 5, room))
+  for _ in 0..300 {
+    at = rng.below(2)
+    if rng.chance(0.3) {
+      if plains[at].take_over(plains[1 - at]) {
+        mixers[at].take_over(mixers[1 - at])
+      } else {
+        expect mixers[at].take_over(mixers[1 - at]) fails :too_little_room
+      }
+    } else {
+      for _ in 0..3 {
+        gain = if rng.chance(0.4) { F32(rng.normal()) } else { 0.0 }
+        matrices[at].set(Input(rng.below(5)), Output(rng.below(5)), gain)
+      }
+
+      samples = random_samples(edit rng, 4 * rng.below(6))
+      check_block(edit mixers[at], edit plains[at], matrices[at], samples)
+    }
   }
 }

@@ -51,7 +51,8 @@ fn check_one_output(secret: [u8]) {
 }
 
 // The highest crosspoint of all keeps its place while a million lower ones want it, until it's
-// cleared. Every input is at 1, so an output's sample is the sum of its gains.
+// cleared. Then a larger mixer takes over. Every input is at 1, so an output's sample is the sum of
+// its gains.
 fn check_million_waiting(secret: [u8]) {
   var matrix = GainTable(2_097_152, secret), mixer = Mixer(65_536, 65_536, 48_577)
   samples = List.filled(65_536, F32(1))
@@ -74,6 +75,13 @@ fn check_million_waiting(secret: [u8]) {
   expected[65_535] = 0.0
   expected[3036] = 1.0
   check(play(edit mixer, matrix, samples, :no_room(999_999)) == expected, "a place handed on")
+
+  var roomy = Mixer(65_536, 65_536, 1_048_576)
+  roomy.take_over(mixer)
+
+  // In a block of two samples, those that were waiting are at half their gain in the first.
+  fading_in = expected.flat_map(sum => [(sum + 16.0) / 2.0, 16.0])
+  check(play(edit roomy, matrix, samples + samples) == fading_in, "more room taking over")
 }
 
 const port_count = 4096
