@@ -130,7 +130,6 @@ proof fn parts_make_scene(
     prove mixing.stored_in(scene[..split], scene[at].key) == scene[at].gain
   }
 
-  prove every at in split..scene.size { scene[at] == kept[at - split + skipped] }
   prove every at in split..scene.size {
     scene[at].key >= cutoff
       and scene[at].gain == matrix.slots.stored(scene[at].key)
