@@ -40,6 +40,7 @@ fn main() {
 | `live_count()`, `slot_count()` | Say how full the table is. | No |
 | `Mixer(input_count, output_count, room)` | Makes a mixer whose gains are all zero. It has from 1 to 65,536 ports each way, and plays up to `room` live crosspoints. | Yes |
 | `mixer.mix(matrix, samples, edit places)` | Mixes a block, and reports how much of the table it used. Fails with `WrongSize`. | No |
+| `mixer.take_over(other)` | Carries on from the gains on which the other mixer's last block ended. Fails with `:other_ports` or `:too_little_room`. | No |
 
 Ports run from 0 to 65,535. `Input` and `Output` are distinct types, so two variables can't be passed
 in the wrong order. Make one with `Input(n)`, or with `Input.of(n)`, which returns none if `n` is out
@@ -98,8 +99,9 @@ don't fit miss out.
 - Free places go to the others, lowest output first and then lowest input, and those fade in. The rest
   wait, unheard, and stay in the table.
 
-So who has a place depends on earlier blocks. For a standby to match the main while some wait, give it
-the same room, and the same gains at each block.
+So who has a place depends on earlier blocks. A standby is only promised to match the main while some
+wait if it has the same room, starts from the same mixer gains, and gets the same table gains at each
+block. To start it from the main's gains, have it [take over](#taking-over).
 
 | If | Then |
 |-|-|
@@ -110,6 +112,28 @@ the same room, and the same gains at each block.
 | An output sample's arithmetic overflows | It's zero. |
 | `samples` and `places` don't have the same whole n | It fails with `WrongSize`, and nothing changes. |
 | n is 0 | Nothing changes. It reports what a longer block would. |
+
+### Taking over
+A mixer's room is fixed. To change it without a click, make another mixer outside the audio callback,
+and have that one take over inside it, between two blocks.
+
+```stet
+fn change_mixers(edit on_air: Mixer, edit spare: Mixer) {
+  claim never allocates
+  claim never frees
+
+  spare.take_over(on_air)
+  swap(edit on_air, edit spare)  // Drop the old one later, outside the callback.
+}
+```
+
+- It carries on from the gains on which the other's last block ended. It forgets its own, with no
+  fade, so take over from the mixer that played the last block.
+- The crosspoints that were sounding keep their places, and its own room applies from then on. Any
+  that were waiting fade in, as far as that room allows.
+- The other mixer is unchanged.
+- It fails with `:other_ports` if the two have different numbers of inputs or of outputs, or else with
+  `:too_little_room` if more crosspoints are sounding than it has room for. Then nothing changes.
 
 ## Speed
 ### The table
@@ -170,6 +194,9 @@ Each such block looks up every sounding crosspoint, which is slow in a table tha
 that gives out a place also makes up to 32 quick passes over the slots, to find who's next. So at this
 size it misses its millisecond, even with only a few waiting.
 
+`take_over` copies 6 bytes for each sounding crosspoint. That took 8 µs for 32,768 of them, or 0.14 ms
+into a mixer whose memory hadn't been used yet, and 1 to 2.5 ms for a million.
+
 A mixer takes 18 bytes for each crosspoint of its room, and 8 for each input or each output, whichever
 are more. That's 608 KiB for the first row's router, and 1.6 MiB for the last row's, besides the table
 and your samples. Like a new table, a new mixer can take page faults.
@@ -210,10 +237,17 @@ slot*, which the hash picks, and each single slot that it visits is a *probe*.
   reaches it.
 - Two mixers with the same ports and room stay alike, bit for bit, if they start on the same gains and
   get the same samples and table gains in every block. The secret, the slot count and the order of the
-  changes between two blocks make no difference. This doesn't cover a standby that starts late, or
-  gets a change in another block: while any crosspoint waits, it can play other ones than the main.
+  changes between two blocks make no difference. This doesn't cover a standby that starts late without
+  taking over, or gets a change in another block: while any crosspoint waits, it can play other ones
+  than the main.
 - `mix` fails exactly when a size is wrong, and then changes neither the mixer nor the places.
   Otherwise its report is right, and so is the number that wait or are left out.
+- `take_over` fails exactly when the ports differ or its room is too small for what's sounding, and
+  then changes nothing. Otherwise the mixer has just the other's gains, and keeps its own room.
+- In the block after a takeover, each gain fades from where the other mixer left it. Each crosspoint
+  that the other was playing ends on the table's gain, whatever the room.
+- With the same room, that block is the one that the other mixer would have played, bit for bit. The
+  report is the same, and so are the gains on which it ends.
 
 ### Limits on work
 - A read goes no farther than it must to tell whether the crosspoint is there. To pass n slots, it
@@ -265,7 +299,7 @@ callback too, as the demo does.
 
 The tests also compare the table with a full grid, and run the built package with a million live
 crosspoints. They compare the mixer with one that goes through every crosspoint, and run the built
-mixer with 65,536 ports, with a million crosspoints waiting, and beside a standby.
+mixer with 65,536 ports, with a million crosspoints waiting, through a takeover, and beside a standby.
 
 ### Checked at run time
 A call panics unless a secret has 16 bytes, a slot count is a power of two in range, the number in
