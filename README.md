@@ -91,6 +91,9 @@ changed. In between, it's off the line by at most 5e-7 times the larger gain's s
 A new crosspoint fades in, a cleared one fades out, and another table gives a crossfade. Those that
 are fading out don't count against the room.
 
+**A fade lasts one block, so a very short block makes a fader jump.** In a block of one sample, a source
+at 4 that you clear goes straight to 0. Such a block still pays for reading the whole table.
+
 **Room.** The mixer has `room` places for live crosspoints. If the table has more, only those that
 don't fit miss out.
 - One that was sounding when the last block ended keeps its place while it's live, and follows its
@@ -99,7 +102,10 @@ don't fit miss out.
 - Free places go to the others, lowest output first and then lowest input, and those fade in. The rest
   wait, unheard, and stay in the table.
 
-So who has a place depends on earlier blocks. A standby is only promised to match the main while some
+**While others wait, a source that you mute for even one block loses its place.** When you unmute it, it
+waits too.
+
+Who has a place depends on earlier blocks. A standby is only promised to match the main while some
 wait if it has the same room, starts from the same mixer gains, and gets the same table gains at each
 block. To start it from the main's gains, have it [take over](#taking-over).
 
@@ -150,6 +156,9 @@ a 2.1 GHz Xeon with AVX2, for a table of 131,072 slots.
 
 Those are averages. In the full table, one `clear` can take 3 ms, which is longer than many audio
 buffers last. `resized` takes about 10 ms if the copy is at most 90% full, but 0.3 s if it's full.
+
+**Shrinking a table to fit exactly takes time that grows faster than the table:** about 0.5 s for
+262,144 crosspoints, and 39 s for 4,194,304. So size the copy with `slots_for` too.
 
 The system may not map a table's memory until it's first used. So the early calls on a new or resized
 table can take page faults, even those that don't allocate: about 400 in all for a table of this size.

@@ -97,6 +97,15 @@ test "faders work while a crosspoint waits, until it gets a place or is cleared"
   }
 }
 
+test "a source that's muted for one block while another waits loses its place" {
+  var (mixer, matrix) = full_mixer()
+  matrix.set(0, 1, 1.0)
+  matrix.set(1, 0, 0.0)
+  mixer.settle(matrix)
+  matrix.set(1, 0, 1.0)
+  expect mixer.play(matrix, rising, :no_room(1)) == [[0.0, 0.0, 0.0, 0.0], [20.0, 20.0, 20.0, 20.0]]
+}
+
 test "sounding crosspoints keep their places in another table" {
   var (mixer, _) = full_mixer()
   other = table_of(8, [u8(8); 16], [
