@@ -253,8 +253,8 @@ slot*, which the hash picks, and each single slot that it visits is a *probe*.
   Otherwise its report is right, and so is the number that wait or are left out.
 - `take_over` fails exactly when the ports differ or its room is too small for what's sounding, and
   then changes nothing. Otherwise the mixer has just the other's gains, and keeps its own room.
-- In the block after a takeover, each gain fades from where the other mixer left it. Each crosspoint
-  that the other was playing ends on the table's gain, whatever the room.
+- If a block with samples follows a takeover, each gain fades from where the other mixer left it. Each
+  crosspoint that the other was playing ends on the table's gain, whatever the room.
 - With the same room, that block is the one that the other mixer would have played, bit for bit. The
   report is the same, and so are the gains on which it ends.
 
