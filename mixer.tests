@@ -228,6 +228,72 @@ fn crowded_mixer() -> (Mixer, GainTable) {
   (mixer, matrix)
 }
 
+// What that mixer plays while nothing changes.
+const as_it_was: List<List<F32>> = [[0.0, 0.0, 0.0, 0.0], [16.0, 16.0, 16.0, 16.0]]
+
+test "a silent source keeps its place" {
+  var (mixer, matrix) = crowded_mixer()
+  expect mixer.play(matrix, steady([4.0, 8.0, 1e-40]), :no_room(1))
+    == [[0.0, 0.0, 0.0, 0.0], [0.0, 0.0, 0.0, 0.0]]
+  expect mixer.play(matrix, rising, :no_room(1)) == as_it_was
+}
+
+test "a refused gain frees no place, and one that rounds to zero does" {
+  var (mixer, matrix) = crowded_mixer()
+  expect matrix.set(2, 1, F32.nan()) fails :invalid_gain
+  expect mixer.play(matrix, rising, :no_room(1)) == as_it_was
+  matrix.set(2, 1, F32(1).ldexp(-25))
+  expect mixer.play(matrix, rising) == [[1.0, 2.0, 3.0, 4.0], [12.0, 8.0, 4.0, 0.0]]
+}
+
+test "a resized table gives out the same places, and lists a crosspoint that waits" {
+  var (mixer, matrix) = crowded_mixer()
+  full = matrix.resized(2)
+  expect mixer.play(full, rising, :no_room(1)) == as_it_was
+  expect full.live_crosspoints(0) == [Crosspoint { input: 0, output: 0, gain: 1.0 }]
+}
+
+test "a refused block frees no place" {
+  var (mixer, matrix) = crowded_mixer()
+  matrix.clear(2, 1)
+  var places = [F32(9); 7]
+  expect mixer.mix(matrix, rising, edit places) fails WrongSize {}
+  matrix.set(2, 1, 1.0)
+  expect mixer.play(matrix, rising, :no_room(1)) == as_it_was
+}
+
+test "a fade goes on through silence, whose zeros are positive" {
+  var mixer = Mixer(3, 2, 2)
+  first: List<F32> = [F32.nan(), 4.0, floor / 2.0, 4.0]
+  heard = mixer.play(table_of(8, secret, [(0, 0, -1.0)]), first + steady([8.0, 16.0]))
+  expect heard == [[0.0, -2.0, 0.0, -4.0], [0.0, 0.0, 0.0, 0.0]]
+  expect heard[0][0].bits() == 0 and heard[0][2].bits() == 0
+}
+
+test "a takeover goes by what's sounding, and not by the table" {
+  var first = Mixer(3, 2, 2), second = Mixer(3, 2, 1)
+  var matrix = table_of(8, secret, [(0, 0, 1.0), (2, 1, 1.0)])
+  first.settle(matrix)
+  matrix.clear(0, 0)
+  expect first.play(matrix, []) == [[], []]
+  expect second.take_over(first) fails :too_little_room
+
+  expect first.play(matrix, rising) == [[3.0, 2.0, 1.0, 0.0], [16.0, 16.0, 16.0, 16.0]]
+  second.take_over(first)
+  matrix.set(0, 0, 1.0)
+  expect second.play(matrix, rising, :no_room(1)) == as_it_was
+}
+
+test "any mixer can take over from one that has never mixed, and then fades in again" {
+  var mixer = Mixer(3, 2, 2), no_room = Mixer(3, 2, 0)
+  matrix = table_of(8, secret, [(1, 0, 1.0)])
+  unused = Mixer(3, 2, 8)
+  mixer.settle(matrix)
+  mixer.take_over(unused)
+  expect mixer.play(matrix, rising) == [[2.0, 4.0, 6.0, 8.0], [0.0, 0.0, 0.0, 0.0]]
+  expect no_room.take_over(unused) succeeds
+}
+
 test "a mixer with more room takes over without a dip, and fades in what was waiting" {
   (crowded, matrix) = crowded_mixer()
   var mixer = Mixer(3, 2, 8)
