@@ -6,7 +6,7 @@
 
 pub module
 
-part mixer, room, room_rules
+part mixer, mixer_rules, room, room_rules
 
 import half { F16 }
 import ./core/gains

@@ -224,214 +224,3 @@ pub fn Mixer.mix(edit self, matrix: GainTable, samples: [F32], edit places: [F32
   if waiting > 0 { return :no_room(waiting) }
   if count == matrix.live_count() { :complete } else { :left_out(matrix.live_count() - count) }
 }
-
-// Puts the live crosspoints whose keys pass a test at the start of `scene`, in order of key, and
-// returns how many there are.
-fn GainTable.copy_scene(
-  self,
-  input_count: PortCount,
-  output_count: PortCount,
-  is_wanted: pure fn(u32) -> Bool,
-  edit scene: [Entry],
-  edit spare: [Entry],
-  edit cursors: [Size],
-) -> Size {
-  require spare.size == scene.size, cursors.size == max(input_count, output_count)
-  proved require every key: u32 {
-    if is_wanted(key) { has_ports(key, input_count, output_count) }
-  }
-
-  proved require scene.size >= @slots.count_where(is_wanted)
-  claim result == @slots.count_where(is_wanted)
-  claim mixing.is_scene(scene[..result], input_count, output_count)
-  claim every key: u32 {
-    mixing.stored_in(scene[..result], key)
-      == if is_wanted(key) { @slots.stored(key) } else { gains.off }
-  }
-
-  claim never panics
-  claim terminates
-
-  count = @slots.copy_entries_where(edit scene, is_wanted)
-  spec unsorted = scene[..count]
-  sorting.sort(edit scene[..count], edit spare[..count], edit cursors)
-
-  proof gains.off_is_zero()
-  prove every entry in scene[..count] {
-    is_wanted(entry.key) and entry.gain != gains.off and entry.gain == @slots.stored(entry.key)
-  }
-
-  prove every key: u32 {
-    if is_wanted(key) and @slots.stored(key) != gains.off {
-      any entry in scene[..count] { entry.key == key }
-    }
-  } by {
-    at = mixing.index_of(unsorted, key)
-    prove at < count
-    prove scene[..count].has(unsorted[at])
-  }
-
-  count
-}
-
-fn has_ports(key: u32, input_count: Int, output_count: Int) -> Bool {
-  (input, output) = pairs.unpack(key)
-  Int(input) < input_count and Int(output) < output_count
-}
-
-// The gain on which the last block ended. Only claims can read it.
-pub spec fn Mixer.gain(self, input: Input, output: Output) -> F32 {
-  claim result.is_finite() by { gains.off_is_zero() }
-
-  mixing.gain_in(@held[..@held_count], Int(input), Int(output))
-}
-
-// How many of those gains aren't zero.
-pub spec fn Mixer.sounding_count(self) -> Int { @held_count }
-
-// The gain that a crosspoint would have if there were room for all.
-pub spec fn Mixer.wanted_gain(self, matrix: GainTable, input: Input, output: Output) -> F32 {
-  if Int(input) < @input_count and Int(output) < @output_count {
-    matrix.gain(input, output)
-  } else {
-    0.0
-  }
-}
-
-// Whether each crosspoint has the table's gain, or else waits. One may only wait if it wasn't
-// sounding, every place is taken, and none with a higher output, or with the same output and a
-// higher input, has just been given a place.
-pub spec fn Mixer.follows(self, before: Mixer, matrix: GainTable) -> Bool {
-  every input: Input {
-    every output: Output {
-      @gain(input, output) == @wanted_gain(matrix, input, output)
-        or (@gain(input, output) == 0.0
-          and before.gain(input, output) == 0.0
-          and @sounding_count() == @room
-          and every other_input: Input {
-            every other_output: Output {
-              if @gain(other_input, other_output) != 0.0
-                  and before.gain(other_input, other_output) == 0.0 {
-                (Int(other_output), Int(other_input)) < (Int(output), Int(input))
-              }
-            }
-          })
-    }
-  }
-}
-
-// An output's sample, in a block that fades from the gains of `before` to this mixer's.
-// core/mixing_rules.stet has the arithmetic.
-pub spec fn Mixer.heard(self, before: Mixer, samples: [F32], output: Int, at: Int) -> F32 {
-  require samples.size <= 1 << 48, samples.size % @input_count == 0
-  require 0 <= at < samples.size / @input_count
-
-  @block_after(before, samples).heard(output, at)
-}
-
-spec fn Mixer.block_after(self, before: Mixer, samples: [F32]) -> Block {
-  require samples.size <= 1 << 48, samples.size % @input_count == 0
-
-  Block {
-    input_count: @input_count,
-    output_count: @output_count,
-    length: samples.size / @input_count,
-    before: before.held[..before.held_count],
-    after: @held[..@held_count],
-    samples,
-  }
-}
-
-// How many live crosspoints have a port at or above these limits.
-pub spec fn GainTable.count_outside(self, input_count: PortCount, output_count: PortCount) -> Int {
-  @slots.count_where(key => not has_ports(key, input_count, output_count))
-}
-
-// Two mixers of one size that start a block on the same gains, and follow tables with the same
-// gains, give their places to the same crosspoints. It doesn't matter how the tables were made.
-pub proof fn only_gains_decide_places(
-  before: Mixer,
-  after: Mixer,
-  matrix: GainTable,
-  other_before: Mixer,
-  other_after: Mixer,
-  other_matrix: GainTable,
-  input: Input,
-  output: Output,
-) {
-  require after.follows(before, matrix), other_after.follows(other_before, other_matrix)
-  require (after.input_count, after.output_count, after.room)
-    == (other_after.input_count, other_after.output_count, other_after.room)
-  require every each_input: Input {
-    every each_output: Output {
-      before.gain(each_input, each_output) == other_before.gain(each_input, each_output)
-        and matrix.gain(each_input, each_output) == other_matrix.gain(each_input, each_output)
-    }
-  }
-
-  claim after.gain(input, output) == other_after.gain(input, output)
-
-  if after.gain(input, output) != after.wanted_gain(matrix, input, output) {
-    waits_in_both(before, after, matrix, other_before, other_after, other_matrix, input, output)
-  } else if other_after.gain(input, output)
-      != other_after.wanted_gain(other_matrix, input, output) {
-    waits_in_both(other_before, other_after, other_matrix, before, after, matrix, input, output)
-  }
-}
-
-// An output's sample depends on that output's gains and its sources' samples, and on nothing else.
-// So no other input leaks into it, and it doesn't matter how the tables were made.
-pub proof fn only_gains_and_sources_matter(
-  before: Mixer,
-  after: Mixer,
-  samples: [F32],
-  other_before: Mixer,
-  other_after: Mixer,
-  other_samples: [F32],
-  output: Output,
-  at: Size,
-) {
-  spec n = samples.size / after.input_count
-
-  require samples.size <= 1 << 48, samples.size % after.input_count == 0, at < n
-  require other_after.input_count == after.input_count, other_samples.size == samples.size
-  require every input in 0..after.input_count {
-    (from, to) = (before.gain(Input(input), output), after.gain(Input(input), output))
-    other_before.gain(Input(input), output) == from
-      and other_after.gain(Input(input), output) == to
-      and if from != 0.0 or to != 0.0 {
-        identical(other_samples[input * n + at], samples[input * n + at])
-      }
-  }
-
-  claim identical(
-    after.heard(before, samples, Int(output), at),
-    other_after.heard(other_before, other_samples, Int(output), at),
-  )
-
-  mixing.like_sources_sound_alike(
-    after.block_after(before, samples),
-    other_after.block_after(other_before, other_samples),
-    Int(output),
-    at,
-  )
-}
-
-// Once all of an output's crosspoints have faded out, it's silent, whatever the inputs carry.
-pub proof fn no_source_is_silence(
-  before: Mixer,
-  after: Mixer,
-  samples: [F32],
-  output: Output,
-  at: Size,
-) {
-  require samples.size <= 1 << 48, samples.size % after.input_count == 0
-  require at < samples.size / after.input_count
-  require every input in 0..after.input_count {
-    before.gain(Input(input), output) == 0.0 and after.gain(Input(input), output) == 0.0
-  }
-
-  claim after.heard(before, samples, Int(output), at) == 0.0
-
-  mixing.no_source_is_silence(after.block_after(before, samples), Int(output), at)
-}

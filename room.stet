@@ -20,6 +20,55 @@ fn GainTable.count_waiting(
   max(@slots.count_entries_where(key => has_ports(key, input_count, output_count)) - room, 0)
 }
 
+// Puts the live crosspoints whose keys pass a test at the start of `scene`, in order of key, and
+// returns how many there are.
+fn GainTable.copy_scene(
+  self,
+  input_count: PortCount,
+  output_count: PortCount,
+  is_wanted: pure fn(u32) -> Bool,
+  edit scene: [Entry],
+  edit spare: [Entry],
+  edit cursors: [Size],
+) -> Size {
+  require spare.size == scene.size, cursors.size == max(input_count, output_count)
+  proved require every key: u32 {
+    if is_wanted(key) { has_ports(key, input_count, output_count) }
+  }
+
+  proved require scene.size >= @slots.count_where(is_wanted)
+  claim result == @slots.count_where(is_wanted)
+  claim mixing.is_scene(scene[..result], input_count, output_count)
+  claim every key: u32 {
+    mixing.stored_in(scene[..result], key)
+      == if is_wanted(key) { @slots.stored(key) } else { gains.off }
+  }
+
+  claim never panics
+  claim terminates
+
+  count = @slots.copy_entries_where(edit scene, is_wanted)
+  spec unsorted = scene[..count]
+  sorting.sort(edit scene[..count], edit spare[..count], edit cursors)
+
+  proof gains.off_is_zero()
+  prove every entry in scene[..count] {
+    is_wanted(entry.key) and entry.gain != gains.off and entry.gain == @slots.stored(entry.key)
+  }
+
+  prove every key: u32 {
+    if is_wanted(key) and @slots.stored(key) != gains.off {
+      any entry in scene[..count] { entry.key == key }
+    }
+  } by {
+    at = mixing.index_of(unsorted, key)
+    prove at < count
+    prove scene[..count].has(unsorted[at])
+  }
+
+  count
+}
+
 // Gives out every place in `scene`, in order of key. `held` has the crosspoints that are sounding.
 fn GainTable.fill_scene(
   self,
@@ -151,6 +200,11 @@ fn GainTable.count_below(
   claim result == @size_below(input_count, output_count, cutoff)
 
   @slots.count_entries_where(key => is_below(key, input_count, output_count, cutoff))
+}
+
+fn has_ports(key: u32, input_count: Int, output_count: Int) -> Bool {
+  (input, output) = pairs.unpack(key)
+  Int(input) < input_count and Int(output) < output_count
 }
 
 fn is_below(key: u32, input_count: PortCount, output_count: PortCount, cutoff: u32) -> Bool {

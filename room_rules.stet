@@ -152,82 +152,3 @@ spec fn GainTable.is_kept(self, held: [Entry], kept: [Entry]) -> Bool {
       }
     }
 }
-
-// Turns what's known about keys into what's claimed about ports.
-proof fn scene_is_followed(before: Mixer, after: Mixer, matrix: GainTable, is_full: Bool) {
-  spec held = before.held[..before.held_count]
-  spec scene = after.held[..after.held_count]
-
-  require if is_full {
-    after.held_count == after.room
-      and matrix.is_in_turn(after.input_count, after.output_count, held, scene)
-  } else {
-    matrix.is_whole(after.input_count, after.output_count, scene)
-  }
-
-  claim after.follows(before, matrix)
-  claim is_full or every input: Input {
-    every output: Output {
-      after.gain(input, output) == after.wanted_gain(matrix, input, output)
-    }
-  }
-
-  gains.off_is_zero()
-  prove every input: Input {
-    every output: Output {
-      key = pairs.pack(input, output)
-      Int(key) == Int(output) * input_limit + Int(input)
-        and identical(after.gain(input, output), mixing.stored_in(scene, key).to_f32())
-        and identical(before.gain(input, output), mixing.stored_in(held, key).to_f32())
-        and after.wanted_gain(matrix, input, output)
-          == matrix.playable_gain(after.input_count, after.output_count, key).to_f32()
-    }
-  }
-}
-
-// If the other mixer played a crosspoint that waits in this one, it would also play all that this
-// one does, which is one more than its room.
-proof fn waits_in_both(
-  before: Mixer,
-  after: Mixer,
-  matrix: GainTable,
-  other_before: Mixer,
-  other_after: Mixer,
-  other_matrix: GainTable,
-  input: Input,
-  output: Output,
-) {
-  require after.follows(before, matrix), other_after.follows(other_before, other_matrix)
-  require after.room == other_after.room
-  require every each_input: Input {
-    every each_output: Output {
-      before.gain(each_input, each_output) == other_before.gain(each_input, each_output)
-        and after.wanted_gain(matrix, each_input, each_output)
-          == other_after.wanted_gain(other_matrix, each_input, each_output)
-    }
-  }
-
-  require after.gain(input, output) != after.wanted_gain(matrix, input, output)
-  claim other_after.gain(input, output) == 0.0
-
-  gains.off_is_zero()
-  if other_after.gain(input, output) != 0.0 {
-    scene = after.held[..after.held_count]
-    other_keys = other_after.held[..other_after.held_count].map(entry => entry.key)
-    prove every entry in scene { other_keys.has(entry.key) } by {
-      (its_input, its_output) = pairs.unpack(entry.key)
-      prove Int(entry.key) == Int(its_output) * input_limit + Int(its_input)
-      prove after.gain(its_input, its_output) != 0.0
-      prove other_after.gain(its_input, its_output) != 0.0
-      at = mixing.index_of(other_after.held[..other_after.held_count], entry.key)
-      prove other_keys[at] == entry.key
-    }
-
-    pigeonhole(scene, entry => entry.key, other_keys)
-    place = mixing.index_of(
-      other_after.held[..other_after.held_count],
-      Int(output) * input_limit + Int(input),
-    )
-    prove any entry in scene { entry.key == other_keys[place] }
-  }
-}

@@ -1,4 +1,5 @@
-// Rules about several calls, each proved of a function that makes them. Users can't import this.
+// What holds of a takeover and the block that follows it. Each rule is about several calls, so it's
+// proved of a function that makes them. Users can't import this.
 
 import ./crosspoint { GainTable, Input, Mixer, Output }
 
