@@ -13,6 +13,7 @@ import ./core/gains
 import ./core/mixing { Block }
 import ./core/pairs
 import ./core/probing
+import ./core/scenes
 import ./core/slots { Entry, Slots }
 import ./core/sorting
 
@@ -58,7 +59,7 @@ Refusal is Shown {
 pub data Crosspoint { input: Input, output: Output, gain: F32 }
 
 pub type GainTable { slots: Slots }
-  claim @slots.is_sound()
+  claim @slots.is_valid()
   claim every key: u32 { gains.is_storable(@slots.stored(key)) }
 
 // Returns a table in which every crosspoint is off. The secret is the key of its hash, so get it

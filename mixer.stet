@@ -12,7 +12,7 @@ pub type PortCount = mixing.PortCount
 //   aren't among those.
 pub type MixReport = complete | left_out(Size) | no_room(Size)
 
-// The samples and the places weren't the same whole number for every input and output.
+// A block didn't have the same whole number of samples for every input and output.
 pub data WrongSize {}
 
 WrongSize is Shown {
@@ -40,21 +40,21 @@ pub type Mixer {
   pub readonly output_count: PortCount,
   pub readonly room: Size,
 
-  // The first `held_count` of these are the gains that the last block ended on, in order of key.
-  held: List<Entry>,
-  held_count: Size,
+  // The first `sounding_size` of these are the scene on which the last block ended.
+  sounding: List<Entry>,
+  sounding_size: Size,
 
   // The rest is scratch space, which means nothing between blocks.
-  incoming: List<Entry>,
+  next: List<Entry>,
   spare: List<Entry>,
   cursors: List<Size>,
 }
-  where held_count <= room
-    and held.size == room
-    and incoming.size == room
+  where sounding_size <= room
+    and sounding.size == room
+    and next.size == room
     and spare.size == room
     and cursors.size == max(input_count, output_count)
-  claim mixing.is_scene(@held[..@held_count], @input_count, @output_count)
+  claim scenes.is_scene(@sounding[..@sounding_size], @input_count, @output_count)
 
 // Returns a mixer whose gains are all zero. `room` is the most live crosspoints that it can
 // play. This allocates, so keep it out of the audio callback.
@@ -72,9 +72,9 @@ pub fn Mixer.new(input_count: PortCount, output_count: PortCount, room: Size) ->
     input_count,
     output_count,
     room,
-    held: List.filled(room, blank),
-    held_count: 0,
-    incoming: List.filled(room, blank),
+    sounding: List.filled(room, blank),
+    sounding_size: 0,
+    next: List.filled(room, blank),
     spare: List.filled(room, blank),
     cursors: List.filled(max(input_count, output_count), Size(0)),
   }
@@ -106,9 +106,9 @@ pub fn Mixer.take_over(edit self, other: Mixer) fails TakeoverRefusal {
   claim terminates
 
   if (@input_count, @output_count) != (other.input_count, other.output_count) { fail :other_ports }
-  if other.held_count > @room { fail :too_little_room }
-  @held[..other.held_count].copy_from(other.held[..other.held_count])
-  @held_count = other.held_count
+  if other.sounding_size > @room { fail :too_little_room }
+  @sounding[..other.sounding_size].copy_from(other.sounding[..other.sounding_size])
+  @sounding_size = other.sounding_size
 }
 
 // Mixes a block, in which each gain moves from where the last block left it to the table's. If the
@@ -116,7 +116,8 @@ pub fn Mixer.take_over(edit self, other: Mixer) fails TakeoverRefusal {
 // others in order of output and then of input. The rest wait.
 //
 // `samples` has n samples for input 0, then n for input 1, and so on. `places` has n for each
-// output in the same way, and all of them are overwritten.
+// output in the same way, and all of them are overwritten. Despite its name, which callers rely on,
+// it has nothing to do with the places in the room.
 pub fn Mixer.mix(edit self, matrix: GainTable, samples: [F32], edit places: [F32]) -> MixReport
     fails WrongSize {
   spec n = samples.size / old @input_count
@@ -141,7 +142,7 @@ pub fn Mixer.mix(edit self, matrix: GainTable, samples: [F32], edit places: [F32
     }
   }
 
-  // Whatever else waits, a cleared crosspoint goes off the air, one that's on the air obeys its
+  // Whatever else waits, a cleared crosspoint stops sounding, one that's sounding obeys its
   // fader, and no place goes unused.
   claim if succeeds and n > 0 {
     every input: Input {
@@ -173,7 +174,7 @@ pub fn Mixer.mix(edit self, matrix: GainTable, samples: [F32], edit places: [F32
   }
 
   claim if succeeds {
-    every place in places { place.is_finite() }
+    every sample in places { sample.is_finite() }
   }
 
   claim never allocates
@@ -181,7 +182,7 @@ pub fn Mixer.mix(edit self, matrix: GainTable, samples: [F32], edit places: [F32
   claim never panics
   claim terminates
 
-  // Each search for an output's next source looks at the heads of two lists.
+  // Each search for an output's next source looks at the heads of two scenes.
   claim mixing.head.calls.size
     <= 2 * n * (@output_count + (old self).sounding_count() + @sounding_count())
 
@@ -196,7 +197,7 @@ pub fn Mixer.mix(edit self, matrix: GainTable, samples: [F32], edit places: [F32
   }
 
   (input_count, output_count) = (@input_count, @output_count)
-  before = @held[..@held_count]
+  sounding = @sounding[..@sounding_size]
   proof the_rest_are_outside(matrix, input_count, output_count)
   waiting = matrix.count_waiting(input_count, output_count, @room)
   count = if waiting == 0 {
@@ -204,20 +205,20 @@ pub fn Mixer.mix(edit self, matrix: GainTable, samples: [F32], edit places: [F32
       input_count,
       output_count,
       key => has_ports(key, input_count, output_count),
-      edit @incoming,
+      edit @next,
       edit @spare,
       edit @cursors,
     )
   } else {
-    matrix.fill_scene(input_count, output_count, before, edit @incoming, edit @spare, edit @cursors)
+    matrix.fill_scene(input_count, output_count, sounding, edit @next, edit @spare, edit @cursors)
     @room
   }
 
   if length > 0 {
-    after = @incoming[..count]
-    Block { input_count, output_count, length, before, after, samples }.mix(edit places)
-    swap(edit @held, edit @incoming)
-    @held_count = count
+    next = @next[..count]
+    Block { input_count, output_count, length, sounding, next, samples }.mix(edit places)
+    swap(edit @sounding, edit @next)
+    @sounding_size = count
     proof scene_is_followed(old self, self, matrix, waiting > 0)
   }
 

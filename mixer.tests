@@ -14,7 +14,7 @@ fn steady(levels: [F32], length: Size = 4) -> List<F32> {
   levels.flat_map(level => List.filled(length, level))
 }
 
-// Mixes into places that are filled with 9, and returns each output's samples.
+// Mixes into a list that's filled with 9, and returns each output's samples.
 fn Mixer.play(
   edit self,
   matrix: GainTable,
@@ -22,9 +22,9 @@ fn Mixer.play(
   report: MixReport = :complete,
 ) -> List<List<F32>> {
   length = samples.size / @input_count
-  var places = List.filled(@output_count * length, F32(9))
-  expect @mix(matrix, samples, edit places) == report
-  List.filled_by(@output_count, output => copy places[output * length..(output + 1) * length])
+  var outputs = List.filled(@output_count * length, F32(9))
+  expect @mix(matrix, samples, edit outputs) == report
+  List.filled_by(@output_count, output => copy outputs[output * length..(output + 1) * length])
 }
 
 fn Mixer.settle(edit self, matrix: GainTable) {
@@ -198,10 +198,10 @@ test "an overflow isn't undone by a later source" {
 test "a block of the wrong size changes nothing, and ports that the mixer lacks are left out" {
   var mixer = Mixer(2, 2, 4)
   matrix = table_of(4, secret, [(0, 0, 1.0), (2, 0, 1.0), (0, 65_535, 1.0)])
-  (sample_count, place_count) = each((7, 8), (9, 8), (8, 7), (8, 9), (7, 7), (6, 8), (0, 8), (1, 0))
-  var places = List.filled(place_count, F32(9))
-  expect mixer.mix(matrix, List.filled(sample_count, F32(1)), edit places) fails WrongSize {}
-  expect places.all(place => place == 9.0)
+  (input_size, output_size) = each((7, 8), (9, 8), (8, 7), (8, 9), (7, 7), (6, 8), (0, 8), (1, 0))
+  var outputs = List.filled(output_size, F32(9))
+  expect mixer.mix(matrix, List.filled(input_size, F32(1)), edit outputs) fails WrongSize {}
+  expect outputs.all(sample => sample == 9.0)
   expect mixer.play(matrix, steady([1.0, 1.0]), :left_out(2))
     == [[0.25, 0.5, 0.75, 1.0], [0.0, 0.0, 0.0, 0.0]]
 }
@@ -219,7 +219,7 @@ test "a wrong size says what was wrong" {
   expect "{WrongSize {}}" == "a block needs the same number of samples for every input and output"
 }
 
-// Returns a mixer with room for 1 that's playing 2→1 while 0→0 waits, and its table.
+// Returns a mixer with room for 1 in which 2→1 is sounding while 0→0 waits, and its table.
 fn crowded_mixer() -> (Mixer, GainTable) {
   var mixer = Mixer(3, 2, 1), matrix = table_of(8, secret, [(2, 1, 1.0)])
   mixer.settle(matrix)
@@ -256,8 +256,8 @@ test "a resized table gives out the same places, and lists a crosspoint that wai
 test "a refused block frees no place" {
   var (mixer, matrix) = crowded_mixer()
   matrix.clear(2, 1)
-  var places = [F32(9); 7]
-  expect mixer.mix(matrix, rising, edit places) fails WrongSize {}
+  var outputs = [F32(9); 7]
+  expect mixer.mix(matrix, rising, edit outputs) fails WrongSize {}
   matrix.set(2, 1, 1.0)
   expect mixer.play(matrix, rising, :no_room(1)) == as_it_was
 }
@@ -319,7 +319,7 @@ test "a standby that takes over plays what the main does, while a crosspoint wai
   expect mixer.play(matrix, rising, :no_room(1)) == heard
 }
 
-// Returns a mixer with room for 8 that's playing 0→0 and 2→1, and its table.
+// Returns a mixer with room for 8 in which 0→0 and 2→1 are sounding, and its table.
 fn roomy_mixer() -> (Mixer, GainTable) {
   var mixer = Mixer(3, 2, 8)
   matrix = table_of(8, secret, [(0, 0, 1.0), (2, 1, 1.0)])
@@ -407,7 +407,7 @@ fn PlainMixer.mix(edit self, matrix: GainTable, samples: [F32]) -> (List<F32>, M
     }
   }
 
-  var places = List<F32>(), waiting = 0
+  var outputs = List<F32>(), waiting = 0
   for output in 0..@output_count {
     starts = copy @ended_on[output]
     var ends = copy wanted[output]
@@ -429,14 +429,14 @@ fn PlainMixer.mix(edit self, matrix: GainTable, samples: [F32]) -> (List<F32>, M
         if sample.is_finite() and sample.abs() >= floor { sum += sample * gain }
       }
 
-      places.push(if sum.is_finite() { sum } else { 0.0 })
+      outputs.push(if sum.is_finite() { sum } else { 0.0 })
     }
 
     if n > 0 { @ended_on[output] = ends }
   }
 
   (
-    places,
+    outputs,
     if waiting > 0 {
       :no_room(waiting)
     } else if left_out > 0 {
@@ -456,9 +456,9 @@ fn PlainMixer.take_over(edit self, other: PlainMixer) -> Bool {
 
 fn check_block(edit mixer: Mixer, edit plain: PlainMixer, matrix: GainTable, samples: [F32]) {
   (expected, report) = plain.mix(matrix, samples)
-  var places = List.filled(expected.size, F32.nan())
-  expect mixer.mix(matrix, samples, edit places) == report
-  expect places.map(place => place.bits()) == expected.map(place => place.bits())
+  var outputs = List.filled(expected.size, F32.nan())
+  expect mixer.mix(matrix, samples, edit outputs) == report
+  expect outputs.map(sample => sample.bits()) == expected.map(sample => sample.bits())
 }
 
 // Mostly these differ widely in size, so that the order of adding them shows. In a quiet block,
@@ -479,7 +479,7 @@ type FewPorts = Int where 1 <= it <= 5
 type Port = Int where 0 <= it < 5
 type Room = Int where 0 <= it <= 12
 type Length = Int where 0 <= it <= 100
-type Step = set(Port, Port, F32) | clear(Port, Port) | swap_scenes | mix(Length)
+type Step = set(Port, Port, F32) | clear(Port, Port) | swap_tables | mix(Length)
 
 test "it agrees with the plain version" (
   input_count: FewPorts,
@@ -495,7 +495,7 @@ test "it agrees with the plain version" (
     match step {
       :set(input, output, gain) => matrix.set(Input(input), Output(output), gain) catch _ {}
       :clear(input, output) => matrix.clear(Input(input), Output(output))
-      :swap_scenes => swap(edit matrix, edit other)
+      :swap_tables => swap(edit matrix, edit other)
       :mix(length) => {
         check_block(edit mixer, edit plain, matrix, random_samples(edit rng, input_count * length))
       }

@@ -7,11 +7,11 @@ part of crosspoint
 pub spec fn Mixer.gain(self, input: Input, output: Output) -> F32 {
   claim result.is_finite() by { gains.off_is_zero() }
 
-  mixing.gain_in(@held[..@held_count], Int(input), Int(output))
+  scenes.gain_in(@sounding[..@sounding_size], Int(input), Int(output))
 }
 
 // How many of those gains aren't zero.
-pub spec fn Mixer.sounding_count(self) -> Int { @held_count }
+pub spec fn Mixer.sounding_count(self) -> Int { @sounding_size }
 
 // The gain that a crosspoint would have if there were room for all.
 pub spec fn Mixer.wanted_gain(self, matrix: GainTable, input: Input, output: Output) -> F32 {
@@ -60,8 +60,8 @@ spec fn Mixer.block_after(self, before: Mixer, samples: [F32]) -> Block {
     input_count: @input_count,
     output_count: @output_count,
     length: samples.size / @input_count,
-    before: before.held[..before.held_count],
-    after: @held[..@held_count],
+    sounding: before.sounding[..before.sounding_size],
+    next: @sounding[..@sounding_size],
     samples,
   }
 }
@@ -162,12 +162,12 @@ pub proof fn no_source_is_silence(
 
 // Turns what's known about keys into what's claimed about ports.
 proof fn scene_is_followed(before: Mixer, after: Mixer, matrix: GainTable, is_full: Bool) {
-  spec held = before.held[..before.held_count]
-  spec scene = after.held[..after.held_count]
+  spec sounding = before.sounding[..before.sounding_size]
+  spec scene = after.sounding[..after.sounding_size]
 
   require if is_full {
-    after.held_count == after.room
-      and matrix.is_in_turn(after.input_count, after.output_count, held, scene)
+    after.sounding_size == after.room
+      and matrix.is_in_turn(after.input_count, after.output_count, sounding, scene)
   } else {
     matrix.is_whole(after.input_count, after.output_count, scene)
   }
@@ -184,8 +184,8 @@ proof fn scene_is_followed(before: Mixer, after: Mixer, matrix: GainTable, is_fu
     every output: Output {
       key = pairs.pack(input, output)
       Int(key) == Int(output) * input_limit + Int(input)
-        and identical(after.gain(input, output), mixing.stored_in(scene, key).to_f32())
-        and identical(before.gain(input, output), mixing.stored_in(held, key).to_f32())
+        and identical(after.gain(input, output), scenes.stored_in(scene, key).to_f32())
+        and identical(before.gain(input, output), scenes.stored_in(sounding, key).to_f32())
         and after.wanted_gain(matrix, input, output)
           == matrix.playable_gain(after.input_count, after.output_count, key).to_f32()
     }
@@ -219,22 +219,22 @@ proof fn waits_in_both(
 
   gains.off_is_zero()
   if other_after.gain(input, output) != 0.0 {
-    scene = after.held[..after.held_count]
-    other_keys = other_after.held[..other_after.held_count].map(entry => entry.key)
+    scene = after.sounding[..after.sounding_size]
+    other_keys = other_after.sounding[..other_after.sounding_size].map(entry => entry.key)
     prove every entry in scene { other_keys.has(entry.key) } by {
       (its_input, its_output) = pairs.unpack(entry.key)
       prove Int(entry.key) == Int(its_output) * input_limit + Int(its_input)
       prove after.gain(its_input, its_output) != 0.0
       prove other_after.gain(its_input, its_output) != 0.0
-      at = mixing.index_of(other_after.held[..other_after.held_count], entry.key)
+      at = scenes.index_of(other_after.sounding[..other_after.sounding_size], entry.key)
       prove other_keys[at] == entry.key
     }
 
     pigeonhole(scene, entry => entry.key, other_keys)
-    place = mixing.index_of(
-      other_after.held[..other_after.held_count],
+    extra = scenes.index_of(
+      other_after.sounding[..other_after.sounding_size],
       Int(output) * input_limit + Int(input),
     )
-    prove any entry in scene { entry.key == other_keys[place] }
+    prove any entry in scene { entry.key == other_keys[extra] }
   }
 }

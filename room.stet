@@ -38,9 +38,9 @@ fn GainTable.copy_scene(
 
   proved require scene.size >= @slots.count_where(is_wanted)
   claim result == @slots.count_where(is_wanted)
-  claim mixing.is_scene(scene[..result], input_count, output_count)
+  claim scenes.is_scene(scene[..result], input_count, output_count)
   claim every key: u32 {
-    mixing.stored_in(scene[..result], key)
+    scenes.stored_in(scene[..result], key)
       == if is_wanted(key) { @slots.stored(key) } else { gains.off }
   }
 
@@ -61,7 +61,7 @@ fn GainTable.copy_scene(
       any entry in scene[..count] { entry.key == key }
     }
   } by {
-    at = mixing.index_of(unsorted, key)
+    at = scenes.index_of(unsorted, key)
     prove at < count
     prove scene[..count].has(unsorted[at])
   }
@@ -69,30 +69,31 @@ fn GainTable.copy_scene(
   count
 }
 
-// Gives out every place in `scene`, in order of key. `held` has the crosspoints that are sounding.
+// Gives out every place in `scene`, in order of key. `sounding` has the crosspoints that are
+// sounding.
 fn GainTable.fill_scene(
   self,
   input_count: PortCount,
   output_count: PortCount,
-  held: [Entry],
+  sounding: [Entry],
   edit scene: [Entry],
   edit spare: [Entry],
   edit cursors: [Size],
 ) {
-  require held.size <= scene.size, spare.size == scene.size
+  require sounding.size <= scene.size, spare.size == scene.size
   require cursors.size == max(input_count, output_count)
-  proved require mixing.is_scene(held, input_count, output_count)
+  proved require scenes.is_scene(sounding, input_count, output_count)
   proved require @playable_count(input_count, output_count) > scene.size
-  claim mixing.is_scene(scene, input_count, output_count)
-  claim @is_in_turn(input_count, output_count, held, scene)
-  claim Slots.count_entries_where.calls.size <= 32 and Slots.get.calls.size <= held.size
+  claim scenes.is_scene(scene, input_count, output_count)
+  claim @is_in_turn(input_count, output_count, sounding, scene)
+  claim Slots.count_entries_where.calls.size <= 32 and Slots.get.calls.size <= sounding.size
   claim never panics
   claim terminates
 
-  kept_count = @copy_still_live(held, edit spare)
+  kept_count = @copy_still_live(sounding, edit spare)
   kept = spare[..kept_count]
   cutoff = @find_cutoff(input_count, output_count, kept, scene.size)
-  later = kept[split_at(kept, cutoff)..]
+  later = kept[scenes.split_at(kept, cutoff)..]
   split = scene.size - later.size
   spec all_kept = kept
   scene[split..].copy_from(later)
@@ -109,7 +110,7 @@ fn GainTable.fill_scene(
     self,
     input_count,
     output_count,
-    held,
+    sounding,
     all_kept,
     cutoff,
     kept_count - (scene.size - split),
@@ -118,18 +119,18 @@ fn GainTable.fill_scene(
   )
 }
 
-// Puts those of `held` that are still live at the start of `kept`, with the table's gains, and
+// Puts those of `sounding` that are still live at the start of `kept`, with the table's gains, and
 // returns how many there are.
-simd fn GainTable.copy_still_live(self, held: [Entry], edit kept: [Entry]) -> Size {
-  require kept.size >= held.size
-  proved require sorting.is_in_order(held)
-  claim result <= held.size and @is_kept(held, kept[..result])
-  claim Slots.get.calls.size <= held.size
+simd fn GainTable.copy_still_live(self, sounding: [Entry], edit kept: [Entry]) -> Size {
+  require kept.size >= sounding.size
+  proved require sorting.is_in_order(sounding)
+  claim result <= sounding.size and @is_kept(sounding, kept[..result])
+  claim Slots.get.calls.size <= sounding.size
   claim never panics
   claim terminates
 
   var count: Size = 0
-  for entry in held {
+  for entry in sounding {
     gain = @slots.get(entry.key)
     kept[count] = Entry { key: entry.key, gain }
     count += Int(gain != gains.off)
@@ -150,7 +151,8 @@ fn GainTable.find_cutoff(
   proved require sorting.is_in_order(kept)
     and kept.size <= room < @playable_count(input_count, output_count)
   proved require every entry in kept { entry.key < output_count * input_limit }
-  claim @size_below(input_count, output_count, result) + kept.size - split_at(kept, result) == room
+  claim @size_below(input_count, output_count, result) + kept.size - scenes.split_at(kept, result)
+    == room
   claim Slots.count_entries_where.calls.size <= 32
   claim never panics
   claim terminates
@@ -161,7 +163,7 @@ fn GainTable.find_cutoff(
   spec var high_split = kept.size
   while taken < room {
     invariant low < high <= output_count * input_limit
-    invariant mixing.is_split(kept, low_split, low) and mixing.is_split(kept, high_split, high)
+    invariant scenes.is_split(kept, low_split, low) and scenes.is_split(kept, high_split, high)
     invariant taken == @size_below(input_count, output_count, low) + kept.size - low_split
       and taken <= room
     invariant @size_below(input_count, output_count, high) + kept.size - high_split > room
@@ -176,14 +178,15 @@ fn GainTable.find_cutoff(
     prove high > low + 1
 
     middle = u32((low + high) / 2)
-    size = @count_below(input_count, output_count, middle) + kept.size - split_at(kept, middle)
+    size =
+      @count_below(input_count, output_count, middle) + kept.size - scenes.split_at(kept, middle)
     if size > room {
       high = middle
-      spec high_split = split_at(kept, middle)
+      spec high_split = scenes.split_at(kept, middle)
     } else {
       low = middle
       taken = size
-      spec low_split = split_at(kept, middle)
+      spec low_split = scenes.split_at(kept, middle)
     }
   }
 
@@ -209,12 +212,4 @@ fn has_ports(key: u32, input_count: Int, output_count: Int) -> Bool {
 
 fn is_below(key: u32, input_count: PortCount, output_count: PortCount, cutoff: u32) -> Bool {
   has_ports(key, input_count, output_count) and key < cutoff
-}
-
-// Returns where the keys of an ordered list reach the cutoff.
-fn split_at(entries: [Entry], cutoff: u32) -> Size {
-  proved require sorting.is_in_order(entries)
-  claim mixing.is_split(entries, result, cutoff)
-
-  entries.partition_point(entry => entry.key < cutoff)
 }

@@ -34,25 +34,25 @@ spec fn GainTable.is_whole(
   scene: [Entry],
 ) -> Bool {
   every key: u32 {
-    mixing.stored_in(scene, key) == @playable_gain(input_count, output_count, key)
+    scenes.stored_in(scene, key) == @playable_gain(input_count, output_count, key)
   }
 }
 
-// Whether it has the held ones, and of the others the first few in order of key.
+// Whether it has the sounding ones, and of the others the first few in order of key.
 spec fn GainTable.is_in_turn(
   self,
   input_count: PortCount,
   output_count: PortCount,
-  held: [Entry],
+  sounding: [Entry],
   scene: [Entry],
 ) -> Bool {
   every key: u32 {
-    mixing.stored_in(scene, key) == @playable_gain(input_count, output_count, key)
-      or (mixing.stored_in(scene, key) == gains.off
-        and mixing.stored_in(held, key) == gains.off
+    scenes.stored_in(scene, key) == @playable_gain(input_count, output_count, key)
+      or (scenes.stored_in(scene, key) == gains.off
+        and scenes.stored_in(sounding, key) == gains.off
         and every other: u32 {
-          if mixing.stored_in(scene, other) != gains.off
-              and mixing.stored_in(held, other) == gains.off {
+          if scenes.stored_in(scene, other) != gains.off
+              and scenes.stored_in(sounding, other) == gains.off {
             other < key
           }
         })
@@ -104,49 +104,50 @@ proof fn parts_make_scene(
   matrix: GainTable,
   input_count: PortCount,
   output_count: PortCount,
-  held: [Entry],
+  sounding: [Entry],
   kept: [Entry],
   cutoff: u32,
   skipped: Int,
   scene: [Entry],
   split: Int,
 ) {
-  require mixing.is_scene(held, input_count, output_count), matrix.is_kept(held, kept)
-  require mixing.is_split(kept, skipped, cutoff), 0 <= split <= scene.size
+  require scenes.is_scene(sounding, input_count, output_count), matrix.is_kept(sounding, kept)
+  require scenes.is_split(kept, skipped, cutoff), 0 <= split <= scene.size
   require scene[split..] == kept[skipped..]
-  require mixing.is_scene(scene[..split], input_count, output_count)
+  require scenes.is_scene(scene[..split], input_count, output_count)
   require every key: u32 {
-    mixing.stored_in(scene[..split], key)
+    scenes.stored_in(scene[..split], key)
       == if key < cutoff { matrix.playable_gain(input_count, output_count, key) } else { gains.off }
   }
 
-  claim mixing.is_scene(scene, input_count, output_count)
-  claim matrix.is_in_turn(input_count, output_count, held, scene)
+  claim scenes.is_scene(scene, input_count, output_count)
+  claim matrix.is_in_turn(input_count, output_count, sounding, scene)
 
   gains.off_is_zero()
   prove every at in 0..split {
     scene[at].key < cutoff and scene[at].gain == matrix.slots.stored(scene[at].key)
   } by {
-    prove mixing.stored_in(scene[..split], scene[at].key) == scene[at].gain
+    prove scenes.stored_in(scene[..split], scene[at].key) == scene[at].gain
   }
 
   prove every at in split..scene.size {
     scene[at].key >= cutoff
       and scene[at].gain == matrix.slots.stored(scene[at].key)
       and scene[at].gain != gains.off
-      and mixing.stored_in(held, scene[at].key) != gains.off
+      and scenes.stored_in(sounding, scene[at].key) != gains.off
   }
 }
 
-// Whether `kept` has just those of `held` that are still live, in order, with the table's gains.
-spec fn GainTable.is_kept(self, held: [Entry], kept: [Entry]) -> Bool {
+// Whether `kept` has just those of `sounding` that are still live, in order, with the table's
+// gains.
+spec fn GainTable.is_kept(self, sounding: [Entry], kept: [Entry]) -> Bool {
   sorting.is_in_order(kept)
     and (every entry in kept {
       entry.gain == @slots.stored(entry.key)
         and entry.gain != gains.off
-        and mixing.index_of(held, entry.key) < held.size
+        and scenes.index_of(sounding, entry.key) < sounding.size
     })
-    and every entry in held {
+    and every entry in sounding {
       if @slots.stored(entry.key) != gains.off {
         any each in kept { each.key == entry.key }
       }

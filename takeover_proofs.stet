@@ -4,19 +4,19 @@
 import ./crosspoint { GainTable, Input, Mixer, Output }
 
 // Whatever its room, a mixer that takes over fades each gain from where the other left it, and each
-// crosspoint that the other was playing keeps its place and follows its fader.
+// crosspoint that was sounding in the other keeps its place and follows its fader.
 pub fn take_over_and_mix(
   edit mixer: Mixer,
   other: Mixer,
   matrix: GainTable,
   samples: [F32],
-  edit places: [F32],
+  edit outputs: [F32],
 ) {
   spec n = samples.size / other.input_count
   claim if succeeds {
     every output in 0..other.output_count {
       every at in 0..n {
-        identical(places[output * n + at], mixer.heard(other, samples, output, at))
+        identical(outputs[output * n + at], mixer.heard(other, samples, output, at))
       }
     }
   }
@@ -32,7 +32,7 @@ pub fn take_over_and_mix(
   }
 
   mixer.take_over(other)
-  _ = mixer.mix(matrix, samples, edit places)
+  _ = mixer.mix(matrix, samples, edit outputs)
 }
 
 // With the same room, it plays and reports just what the other does, and ends on the same gains.
@@ -41,8 +41,8 @@ pub fn take_over_and_mix_both(
   edit mixer: Mixer,
   matrix: GainTable,
   samples: [F32],
-  edit standby_places: [F32],
-  edit places: [F32],
+  edit standby_outputs: [F32],
+  edit outputs: [F32],
 ) -> Bool {
   require standby.room == mixer.room
   spec n = samples.size / old mixer.input_count
@@ -50,7 +50,7 @@ pub fn take_over_and_mix_both(
   claim if succeeds {
     every output in 0..mixer.output_count {
       every at in 0..n {
-        identical(standby_places[output * n + at], places[output * n + at])
+        identical(standby_outputs[output * n + at], outputs[output * n + at])
       }
     }
   }
@@ -63,8 +63,8 @@ pub fn take_over_and_mix_both(
 
   standby.take_over(mixer)
   spec taken_over = standby
-  standby_report = standby.mix(matrix, samples, edit standby_places)
-  report = mixer.mix(matrix, samples, edit places)
+  standby_report = standby.mix(matrix, samples, edit standby_outputs)
+  report = mixer.mix(matrix, samples, edit outputs)
 
   prove every input: Input {
     every output: Output { standby.gain(input, output) == mixer.gain(input, output) }
@@ -85,7 +85,7 @@ pub fn take_over_and_mix_both(
 
   prove every output in 0..mixer.output_count {
     every at in 0..n {
-      identical(standby_places[output * n + at], places[output * n + at])
+      identical(standby_outputs[output * n + at], outputs[output * n + at])
     }
   } by {
     crosspoint.only_gains_and_sources_matter(

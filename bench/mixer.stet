@@ -6,7 +6,7 @@ import random
 data Router { port_count: Int, sources_each: Int, length: Int }
 
 // The seed picks the crosspoints.
-fn Router.scene(self, seed: Int, gain: F32) -> GainTable {
+fn Router.patched(self, seed: Int, gain: F32) -> GainTable {
   var rng = random.new(seed)
   var matrix = GainTable(slots_for(@port_count * @sources_each), Random.bytes(16))
   for output in 0..@port_count {
@@ -20,7 +20,7 @@ fn Router.scene(self, seed: Int, gain: F32) -> GainTable {
 
 // Adds crosspoints at random, until there are this many too many.
 fn Router.crowded(self, seed: Int, waiting: Size, slot_count: SlotCount) -> GainTable {
-  var rng = random.new(seed + 100), matrix = @scene(seed, 0.5).resized(slot_count)
+  var rng = random.new(seed + 100), matrix = @patched(seed, 0.5).resized(slot_count)
   while matrix.live_count() < @port_count * @sources_each + waiting {
     matrix.set(Input(rng.below(@port_count)), Output(rng.below(@port_count)), 0.5)
   }
@@ -29,18 +29,18 @@ fn Router.crowded(self, seed: Int, waiting: Size, slot_count: SlotCount) -> Gain
 }
 
 // Mixes with each of the tables in turn, for two seconds.
-fn Router.time(self, name: Str, scenes: [GainTable], expected: MixReport = :complete) {
+fn Router.time(self, name: Str, tables: [GainTable], expected: MixReport = :complete) {
   var rng = random.new(1), mixer = Mixer(@port_count, @port_count, @port_count * @sources_each)
   samples = List.filled_by(@port_count * @length, _ => F32(rng.normal()))
-  var places = List.filled(samples.size, F32(0)), times = List<Int>()
+  var outputs = List.filled(samples.size, F32(0)), times = List<Int>()
 
   // These crosspoints take all the places, so any others have to wait.
-  _ = mixer.mix(@scene(1, 0.5), samples, edit places)
+  _ = mixer.mix(@patched(1, 0.5), samples, edit outputs)
 
   end = Clock.monotonic() + 2s
   while Clock.monotonic() < end {
     start = Clock.monotonic()
-    report = mixer.mix(scenes[times.size % scenes.size], samples, edit places)
+    report = mixer.mix(tables[times.size % tables.size], samples, edit outputs)
     times.push((Clock.monotonic() - start).micros())
     if report != expected { panic("the mixer reported {report}") }
   }
@@ -48,33 +48,33 @@ fn Router.time(self, name: Str, scenes: [GainTable], expected: MixReport = :comp
   times.sort()
   (median, slow) = (times[times.size / 2], times[times.size * 99 / 100])
   Console.print(
-    "  {name.pad_end(24)}best {times[0]}, median {median}, 99th percentile {slow} µs   (first {places[0]})"
+    "  {name.pad_end(24)}best {times[0]}, median {median}, 99th percentile {slow} µs   (first {outputs[0]})"
   )
 }
 
 fn time_router(port_count: Int, sources_each: Int, length: Int) {
   Console.print("{port_count.with_commas()} ports, {sources_each} on each output, {length} samples")
   router = Router { port_count, sources_each, length }
-  router.time("steady", [router.scene(1, 0.5)])
-  router.time("every gain changing", [router.scene(1, 0.5), router.scene(1, 0.25)])
-  router.time("every source replaced", [router.scene(1, 0.5), router.scene(2, 0.5)])
+  router.time("steady", [router.patched(1, 0.5)])
+  router.time("every gain changing", [router.patched(1, 0.5), router.patched(1, 0.25)])
+  router.time("every source replaced", [router.patched(1, 0.5), router.patched(2, 0.5)])
 }
 
 fn time_waiting(waiting: Size, slot_count: SlotCount) {
   Console.print("4,096 ports, {waiting.with_commas()} waiting, {slot_count.with_commas()} slots")
   router = Router { port_count: 4096, sources_each: 8, length: 48 }
   report = MixReport.no_room(waiting)
-  scene = router.crowded(1, waiting, slot_count)
-  router.time("no place free", [scene], report)
-  router.time("one place freed", [router.repatched(scene, 0), router.repatched(scene, 1)], report)
-  router.time("every place freed", [router.crowded(2, waiting, slot_count), scene], report)
+  matrix = router.crowded(1, waiting, slot_count)
+  router.time("no place free", [matrix], report)
+  router.time("one place freed", [router.repatched(matrix, 0), router.repatched(matrix, 1)], report)
+  router.time("every place freed", [router.crowded(2, waiting, slot_count), matrix], report)
 }
 
 // Returns a table in which output 0 has this input in place of its first source. A low input is
 // first in line, so it gets the place that's freed.
-fn Router.repatched(self, scene: GainTable, input: Input) -> GainTable {
-  var matrix = copy scene
-  matrix.clear(@scene(1, 0.5).live_crosspoints(0)[0].input, 0)
+fn Router.repatched(self, original: GainTable, input: Input) -> GainTable {
+  var matrix = copy original
+  matrix.clear(@patched(1, 0.5).live_crosspoints(0)[0].input, 0)
   matrix.set(input, 0, 0.5)
   matrix
 }

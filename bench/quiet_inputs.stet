@@ -9,7 +9,7 @@ import random
 const slack = 1.4
 
 // Each output has 8 sources, and input 0 is one of them.
-fn scene(port_count: Int, gain: F32) -> GainTable {
+fn patched(port_count: Int, gain: F32) -> GainTable {
   var rng = random.new(1), matrix = GainTable(slots_for(port_count * 8), [u8(7); 16])
   if gain == 0.0 { return matrix }
   for output in 0..port_count {
@@ -29,7 +29,7 @@ type Router {
   to: GainTable,
   noise: List<F32>,
   samples: List<F32>,
-  places: List<F32>,
+  outputs: List<F32>,
 }
 
 fn Router.new(port_count: Int, length: Int, from: F32, to: F32) -> Router {
@@ -37,26 +37,26 @@ fn Router.new(port_count: Int, length: Int, from: F32, to: F32) -> Router {
   noise = List.filled_by(port_count * length, _ => F32(rng.normal()))
   Router {
     mixer: Mixer(port_count, port_count, port_count * 8),
-    from: scene(port_count, from),
-    to: scene(port_count, to),
+    from: patched(port_count, from),
+    to: patched(port_count, to),
     noise,
     samples: noise,
-    places: noise,
+    outputs: noise,
   }
 }
 
 // Times a block in which the first few inputs stay at a level, and the others carry noise.
 fn Router.time(edit self, quiet_count: Int, level: F32) -> F64 {
   @samples[..].copy_from(@noise)
-  _ = @mixer.mix(@from, @samples, edit @places)
+  _ = @mixer.mix(@from, @samples, edit @outputs)
   @samples[..quiet_count * @noise.size / @mixer.input_count].fill(level)
   start = Clock.monotonic()
-  _ = @mixer.mix(@to, @samples, edit @places)
+  _ = @mixer.mix(@to, @samples, edit @outputs)
   (Clock.monotonic() - start).float_seconds()
 }
 
 // The machine may be busy, so each quiet block is timed just after one of noise, and the median of
-// their ratios is judged. This leaves a quiet block's output in `places`.
+// their ratios is judged. This leaves a quiet block's output in `outputs`.
 fn Router.check_time(edit self, quiet_count: Int, level: F32, what: Str) {
   var ratios = List<F64>()
   for _ in 0..51 {
@@ -79,7 +79,7 @@ fn check_large_router() {
     router = Router(4096, 48, gain, gain)
     for level in [F32(1e-40), 2e-38, 1e-36] {
       router.check_time(4096, level, "every input")
-      if router.places.any(place => place != 0.0) { panic("a silent input was heard") }
+      if router.outputs.any(sample => sample != 0.0) { panic("a silent input was heard") }
     }
   }
 

@@ -5,8 +5,8 @@ part mixing_rules
 import half { F16 }
 import ./gains { off }
 import ./pairs
+import ./scenes { gain_in, is_scene, is_split }
 import ./slots { Entry }
-import ./sorting { is_in_order }
 
 pub type PortCount = Int where 1 <= it <= pairs.input_limit
 
@@ -20,23 +20,23 @@ const samples_per_line = 16
 const quietest: F32 = 8.881_784e-16
 
 // What a block is mixed from.
-// - `before` and `after` have the gains at its start and its end, in order of key.
+// - `sounding` and `next` are the scenes at its start and its end.
 // - `samples` has `length` samples for the first input, then as many for the next, and so on.
 pub data Block {
   input_count: PortCount,
   output_count: PortCount,
   length: Size,
-  before: [Entry],
-  after: [Entry],
+  sounding: [Entry],
+  next: [Entry],
   samples: [F32],
 } where samples.size == input_count * length
 
-// Overwrites `places`, which is laid out by output as the samples are by input.
-pub fn Block.mix(self, edit places: [F32]) {
-  require places.size == @output_count * @length
-  proved require @is_sound()
-  claim @is_mixed(places, @length)
-  claim every place in places { place.is_finite() } by { mix_is_finite(self, places) }
+// Overwrites `outputs`, which is laid out by output as the samples are by input.
+pub fn Block.mix(self, edit outputs: [F32]) {
+  require outputs.size == @output_count * @length
+  proved require @has_valid_scenes()
+  claim @is_mixed(outputs, @length)
+  claim every sample in outputs { sample.is_finite() } by { mix_is_finite(self, outputs) }
   claim never panics
   claim terminates
   claim head.calls.size <= 2 * @length * @pass_size()
@@ -44,21 +44,21 @@ pub fn Block.mix(self, edit places: [F32]) {
   // Finding the sources takes much of a pass's time, so it pays to mix many samples in each.
   match @length {
     0 => {}
-    1..=3 => @mix_in_strips<1>(edit places)
-    4..=15 => @mix_in_strips<4>(edit places)
-    16..=31 => @mix_in_strips<16>(edit places)
-    32..=47 => @mix_in_strips<32>(edit places)
-    48..=63 => @mix_in_strips<48>(edit places)
-    else => @mix_in_strips<64>(edit places)
+    1..=3 => @mix_in_strips<1>(edit outputs)
+    4..=15 => @mix_in_strips<4>(edit outputs)
+    16..=31 => @mix_in_strips<16>(edit outputs)
+    32..=47 => @mix_in_strips<32>(edit outputs)
+    48..=63 => @mix_in_strips<48>(edit outputs)
+    else => @mix_in_strips<64>(edit outputs)
   }
 }
 
 // A strip is the same few samples of every port. The last one may overlap the one before it, and
 // then writes the same values again.
-fn Block.mix_in_strips<width>(self, edit places: [F32]) {
-  require places.size == @output_count * @length, 1 <= width <= @length
-  proved require @is_sound()
-  claim @is_mixed(places, @length)
+fn Block.mix_in_strips<width>(self, edit outputs: [F32]) {
+  require outputs.size == @output_count * @length, 1 <= width <= @length
+  proved require @has_valid_scenes()
+  claim @is_mixed(outputs, @length)
   claim never panics
   claim terminates
   claim head.calls.size <= 2 * @length * @pass_size()
@@ -66,15 +66,15 @@ fn Block.mix_in_strips<width>(self, edit places: [F32]) {
   for start in 0..@length by width {
     invariant head.calls.size <= 2 * start * @pass_size()
 
-    @mix_strip<width>(min(start, @length - width), edit places)
+    @mix_strip<width>(min(start, @length - width), edit outputs)
   }
 }
 
 // Each sample has a lane to itself, so the width doesn't change its value.
-simd fn Block.mix_strip<width>(self, start: Size, edit places: [F32]) {
-  require places.size == @output_count * @length, start + width <= @length
-  proved require @is_sound() and @is_mixed(places, start)
-  claim @is_mixed(places, start + width)
+simd fn Block.mix_strip<width>(self, start: Size, edit outputs: [F32]) {
+  require outputs.size == @output_count * @length, start + width <= @length
+  proved require @has_valid_scenes() and @is_mixed(outputs, start)
+  claim @is_mixed(outputs, start + width)
   claim never panics
   claim terminates
   claim head.calls.size <= 2 * @pass_size()
@@ -82,24 +82,24 @@ simd fn Block.mix_strip<width>(self, start: Size, edit places: [F32]) {
   var shares = [F32(0); width]
   for lane in 0..width { shares[lane] = share_to_go(start + lane, @length) }
 
-  var merge = Merge { in_before: 0, in_after: 0 }
+  var merge = Merge { in_sounding: 0, in_next: 0 }
   for output in 0..@output_count {
     // The merge has reached this output's first key.
     invariant @is_merged_to(merge, output * pairs.input_limit)
-    invariant @is_mixed(places, start)
+    invariant @is_mixed(outputs, start)
     invariant head.calls.size <= 2 * (output + merge.read())
-    invariant every done in 0..output { @is_output_mixed(places, done, start + width) }
+    invariant every done in 0..output { @is_output_mixed(outputs, done, start + width) }
 
     sums = @add_sources<width>(output, start, shares, edit merge)
     first = output * @length + start
-    write_strip<width>(sums, edit places[first..first + width])
+    write_strip<width>(sums, edit outputs[first..first + width])
   }
 }
 
-// How far each of the two lists has been read.
-data Merge { in_before: Size, in_after: Size }
+// How far each of the two scenes has been read.
+data Merge { in_sounding: Size, in_next: Size }
 
-// Merges an output's parts of the two lists. A crosspoint that's in only one is off in the other.
+// Merges an output's parts of the two scenes. A crosspoint that's in only one is off in the other.
 inline fn Block.add_sources<width>(
   self,
   output: Size,
@@ -108,7 +108,7 @@ inline fn Block.add_sources<width>(
   edit merge: Merge,
 ) -> [F32; width] {
   proved require output < @output_count and start + width <= @length
-  proved require @is_sound() and @is_merged_to(merge, output * pairs.input_limit)
+  proved require @has_valid_scenes() and @is_merged_to(merge, output * pairs.input_limit)
   proved require every lane in 0..width { identical(shares[lane], @share(start + lane)) }
   claim @is_merged_to(merge, (output + 1) * pairs.input_limit)
   claim every lane in 0..width {
@@ -128,9 +128,9 @@ inline fn Block.add_sources<width>(
     invariant head.calls.size <= 2 * (merge.read() - (old merge).read())
     decreases @input_count - added
 
-    (old_key, old_gain) = head(@before, merge.in_before)
-    (new_key, new_gain) = head(@after, merge.in_after)
-    key = min(old_key, new_key)
+    (sounding_key, sounding_gain) = head(@sounding, merge.in_sounding)
+    (next_key, next_gain) = head(@next, merge.in_next)
+    key = min(sounding_key, next_key)
 
     // No input from `added` up to `reached` is a source.
     spec reached = min(key - output * pairs.input_limit, @input_count)
@@ -140,13 +140,13 @@ inline fn Block.add_sources<width>(
 
     if key / pairs.input_limit != output { return sums }
 
-    from = gain_if(old_key == key, old_gain)
-    to = gain_if(new_key == key, new_gain)
+    from = gain_if(sounding_key == key, sounding_gain)
+    to = gain_if(next_key == key, next_gain)
     input = key % pairs.input_limit
-    merge.in_before += Int(old_key == key)
-    merge.in_after += Int(new_key == key)
+    merge.in_sounding += Int(sounding_key == key)
+    merge.in_next += Int(next_key == key)
 
-    if @after.get(merge.in_after + lookahead) is some(later) {
+    if @next.get(merge.in_next + lookahead) is some(later) {
       later_first = Int(later.key) % pairs.input_limit * @length + start
       for lane in 0..=width by samples_per_line { @samples.prefetch(later_first + lane) }
     }
@@ -181,9 +181,9 @@ inline fn write_strip<width>(sums: [F32; width], edit strip: [F32]) {
   for lane in 0..width { strip[lane] = finite_or_zero(sums[lane]) }
 }
 
-// Returns an entry's key and gain. Past the end of the list, the key is above all real ones.
-inline fn head(entries: [Entry], at: Size) -> (Size, F16) {
-  if at < entries.size { (Size(entries[at].key), entries[at].gain) } else { (1 << 32, off) }
+// Returns an entry's key and gain. Past the end of the scene, the key is above all real ones.
+inline fn head(scene: [Entry], at: Size) -> (Size, F16) {
+  if at < scene.size { (Size(scene[at].key), scene[at].gain) } else { (1 << 32, off) }
 }
 
 // This chooses between bits so as not to branch, as a crossfade makes the choice unpredictable.

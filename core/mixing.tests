@@ -6,12 +6,12 @@ fn entry(input: Input, output: Output, gain: F32) -> Entry {
 
 // Returns the gain at each sample of a fade, as one source of ones brings it out.
 fn fade(from: F32, to: F32, length: Size) -> List<F32> {
-  before = [entry(0, 0, from)].filter(each => each.gain != off)
-  after = [entry(0, 0, to)].filter(each => each.gain != off)
+  sounding = [entry(0, 0, from)].filter(each => each.gain != off)
+  next = [entry(0, 0, to)].filter(each => each.gain != off)
   samples = List.filled(length, F32(1))
-  var places = List.filled(length, F32(9))
-  Block { input_count: 1, output_count: 1, length, before, after, samples }.mix(edit places)
-  places
+  var outputs = List.filled(length, F32(9))
+  Block { input_count: 1, output_count: 1, length, sounding, next, samples }.mix(edit outputs)
+  outputs
 }
 
 test "a gain moves in a straight line" {
@@ -45,17 +45,17 @@ test "every gain is exact at the end of a fade, and at every sample while it sta
   live = List
     .filled_by(65_536, bits => F16.from_bits(u16(bits)).to_f32())
     .filter(gain => gain.is_finite() and gain != 0.0)
-  after = List.filled_by(live.size, output => entry(0, Output(output), live[output]))
+  next = List.filled_by(live.size, output => entry(0, Output(output), live[output]))
   from = F16.from_f32(each(awkward_gains[1], awkward_gains[6]))
-  before = after.map(each => Entry { ..each, gain: from })
+  sounding = next.map(each => Entry { ..each, gain: from })
 
   samples = [F32(1); 3]
-  var places = List.filled(live.size * 3, F32(9))
-  block = Block { input_count: 1, output_count: live.size, length: 3, before, after, samples }
-  block.mix(edit places)
-  for output, gain in live { expect places[output * 3 + 2] == gain }
-  Block { ..block, before: after }.mix(edit places)
-  for at, place in places { expect place == live[at / 3] }
+  var outputs = List.filled(live.size * 3, F32(9))
+  block = Block { input_count: 1, output_count: live.size, length: 3, sounding, next, samples }
+  block.mix(edit outputs)
+  for output, gain in live { expect outputs[output * 3 + 2] == gain }
+  Block { ..block, sounding: next }.mix(edit outputs)
+  for at, sample in outputs { expect sample == live[at / 3] }
 }
 
 // Arithmetic on subnormal numbers is what makes a block slow, though only on some processors. Here
@@ -63,26 +63,25 @@ test "every gain is exact at the end of a fade, and at every sample while it sta
 test "no input, however quiet, makes a subnormal product or sum" {
   (from, to) = (each(awkward_gains), each(awkward_gains + [-awkward_gains[1]]))
   sources: List<(Input, Output)> = [(0, 0), (0, 1), (1, 1)]
-  before =
+  sounding =
     sources.map(((input, output)) => entry(input, output, from)).filter(each => each.gain != off)
-  after =
-    sources.map(((input, output)) => entry(input, output, to)).filter(each => each.gain != off)
+  next = sources.map(((input, output)) => entry(input, output, to)).filter(each => each.gain != off)
   for length in [1, 7, 65] {
-    var places = List.filled(2 * length, F32(9))
+    var outputs = List.filled(2 * length, F32(9))
     for exponent in -149..=0 {
       level = F32(1).ldexp(exponent)
       samples = List.filled(length, level) + List.filled(length, -level.nextafter(2.0))
-      Block { input_count: 2, output_count: 2, length, before, after, samples }.mix(edit places)
-      expect places.all(place => place == 0.0 or place.abs() >= F32.smallest_normal())
+      Block { input_count: 2, output_count: 2, length, sounding, next, samples }.mix(edit outputs)
+      expect outputs.all(sample => sample == 0.0 or sample.abs() >= F32.smallest_normal())
     }
   }
 }
 
 test "sources that come, go and stay each reach their own output" {
-  before = [entry(0, 0, 1.0), entry(2, 0, 1.0), entry(1, 3, 1.0)]
-  after = [entry(1, 0, 1.0), entry(2, 0, 1.0), entry(0, 2, 1.0)]
+  sounding = [entry(0, 0, 1.0), entry(2, 0, 1.0), entry(1, 3, 1.0)]
+  next = [entry(1, 0, 1.0), entry(2, 0, 1.0), entry(0, 2, 1.0)]
   samples: [F32; 6] = [2.0, 4.0, 20.0, 40.0, 200.0, 400.0]
-  var places = [F32(9); 8]
-  Block { input_count: 3, output_count: 4, length: 2, before, after, samples }.mix(edit places)
-  expect places == [211.0, 440.0, 0.0, 0.0, 1.0, 4.0, 10.0, 0.0]
+  var outputs = [F32(9); 8]
+  Block { input_count: 3, output_count: 4, length: 2, sounding, next, samples }.mix(edit outputs)
+  expect outputs == [211.0, 440.0, 0.0, 0.0, 1.0, 4.0, 10.0, 0.0]
 }

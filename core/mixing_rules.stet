@@ -34,14 +34,14 @@ pub spec fn Block.sample(self, input: Int, at: Int) -> F32 {
 }
 
 pub spec fn Block.is_source(self, input: Int, output: Int) -> Bool {
-  gain_in(@before, input, output) != 0.0 or gain_in(@after, input, output) != 0.0
+  gain_in(@sounding, input, output) != 0.0 or gain_in(@next, input, output) != 0.0
 }
 
 // A crosspoint's gain at one sample.
 spec fn Block.gain(self, input: Int, output: Int, at: Int) -> F32 {
   require 0 <= at < @length
 
-  (from, to) = (gain_in(@before, input, output), gain_in(@after, input, output))
+  (from, to) = (gain_in(@sounding, input, output), gain_in(@next, input, output))
   to + (from - to) * @share(at)
 }
 
@@ -51,67 +51,32 @@ spec fn Block.share(self, at: Int) -> F32 {
   F32(@length - (at + 1)) / F32(@length)
 }
 
-// The gain that a list has for a crosspoint, or zero if it has none.
-pub spec fn gain_in(entries: [Entry], input: Int, output: Int) -> F32 {
-  stored_in(entries, output * pairs.input_limit + input).to_f32()
-}
-
-pub spec fn stored_in(entries: [Entry], key: Int) -> F16 {
-  at = index_of(entries, key)
-  if at < entries.size { entries[at].gain } else { off }
-}
-
-// Where a list has a key, or else its size.
-pub spec fn index_of(entries: [Entry], key: Int) -> Int {
-  opaque
-
-  claim result == entries.size or (0 <= result < entries.size and entries[result].key == key)
-  claim every at in 0..entries.size {
-    if entries[at].key == key { result < entries.size }
-  }
-
-  entries.find_where(entry => entry.key == key) else entries.size
-}
-
-// Whether a list is in order, and has only live crosspoints between these ports.
-pub spec fn is_scene(entries: [Entry], input_count: Int, output_count: Int) -> Bool {
-  is_in_order(entries) and every entry in entries {
-    Int(entry.key) % pairs.input_limit < input_count
-      and Int(entry.key) / pairs.input_limit < output_count
-      and entry.gain.to_f32() != 0.0
-      and entry.gain.to_f32().is_finite()
-  }
-}
-
-pub spec fn Block.is_sound(self) -> Bool {
-  is_scene(@before, @input_count, @output_count) and is_scene(@after, @input_count, @output_count)
+pub spec fn Block.has_valid_scenes(self) -> Bool {
+  is_scene(@sounding, @input_count, @output_count) and is_scene(@next, @input_count, @output_count)
 }
 
 // Whether the first `end` samples of every output are right.
-pub spec fn Block.is_mixed(self, places: [F32], end: Int) -> Bool {
-  every output in 0..@output_count { @is_output_mixed(places, output, end) }
+pub spec fn Block.is_mixed(self, outputs: [F32], end: Int) -> Bool {
+  every output in 0..@output_count { @is_output_mixed(outputs, output, end) }
 }
 
-spec fn Block.is_output_mixed(self, places: [F32], output: Int, end: Int) -> Bool {
-  places.size == @output_count * @length
+spec fn Block.is_output_mixed(self, outputs: [F32], output: Int, end: Int) -> Bool {
+  outputs.size == @output_count * @length
     and 0 <= output < @output_count
     and end <= @length
-    and every at in 0..end { identical(places[output * @length + at], @heard(output, at)) }
+    and every at in 0..end {
+      identical(outputs[output * @length + at], @heard(output, at))
+    }
 }
 
 // The outputs and entries that a strip goes through.
-pub spec fn Block.pass_size(self) -> Int { @output_count + @before.size + @after.size }
+pub spec fn Block.pass_size(self) -> Int { @output_count + @sounding.size + @next.size }
 
-spec fn Merge.read(self) -> Int { @in_before + @in_after }
+spec fn Merge.read(self) -> Int { @in_sounding + @in_next }
 
 // Whether just the entries with lower keys than this one have been read.
 spec fn Block.is_merged_to(self, merge: Merge, key: Int) -> Bool {
-  is_split(@before, merge.in_before, key) and is_split(@after, merge.in_after, key)
-}
-
-pub spec fn is_split(entries: [Entry], split: Int, key: Int) -> Bool {
-  0 <= split <= entries.size
-    and every at in 0..entries.size { (entries[at].key < key) == (at < split) }
+  is_split(@sounding, merge.in_sounding, key) and is_split(@next, merge.in_next, key)
 }
 
 // The inputs that the merge skips aren't sources.
@@ -128,22 +93,22 @@ proof fn gap_adds_nothing(block: Block, merge: Merge, output: Int, at: Int, from
   }
 }
 
-// Every place is some output's sample.
-proof fn mix_is_finite(block: Block, places: [F32]) {
-  require block.is_mixed(places, block.length)
-  claim every place in places { place.is_finite() }
+// `is_mixed` covers the whole list.
+proof fn mix_is_finite(block: Block, outputs: [F32]) {
+  require block.is_mixed(outputs, block.length)
+  claim every sample in outputs { sample.is_finite() }
 
-  prove every place in 0..places.size { places[place].is_finite() } by {
-    (output, at) = (place / block.length, place % block.length)
-    prove identical(places[output * block.length + at], block.heard(output, at))
+  prove every index in 0..outputs.size { outputs[index].is_finite() } by {
+    (output, at) = (index / block.length, index % block.length)
+    prove identical(outputs[output * block.length + at], block.heard(output, at))
   }
 }
 
 pub proof fn like_sources_sound_alike(a: Block, b: Block, output: Int, at: Int) {
   require a.input_count == b.input_count, a.length == b.length, 0 <= at < a.length
   require every input in 0..a.input_count {
-    identical(gain_in(a.before, input, output), gain_in(b.before, input, output))
-      and identical(gain_in(a.after, input, output), gain_in(b.after, input, output))
+    identical(gain_in(a.sounding, input, output), gain_in(b.sounding, input, output))
+      and identical(gain_in(a.next, input, output), gain_in(b.next, input, output))
       and if a.is_source(input, output) { identical(a.sample(input, at), b.sample(input, at)) }
   }
 

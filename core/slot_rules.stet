@@ -14,18 +14,18 @@ pub spec fn Slots.count_where(self, is_wanted: fn(u32) -> Bool) -> Int {
   range_list(0, @count).count(slot => @is_taken(slot) and is_wanted(@keys[slot]))
 }
 
-// The secret that gives each key its home. Slots are only sound if they're laid out by it.
+// The secret that gives each key its home. Slots are only valid if they're laid out by it.
 pub spec fn Slots.hash_secret(self) -> Secret { @secret }
 
-pub spec fn Slots.is_sound(self) -> Bool {
+pub spec fn Slots.is_valid(self) -> Bool {
   @taken == @gains.count(gain => gain != off)
     and @has_no_key_twice()
     and every slot in 0..@count { @is_in_order(slot) }
 }
 
-// Whether these are sound, and hold what `before` did except that `key` now has `gain`.
+// Whether these are valid, and hold what `before` did except that `key` now has `gain`.
 pub spec fn Slots.is_update_of(self, before: Slots, key: u32, gain: F16) -> Bool {
-  @is_sound()
+  @is_valid()
     and @has_gains_of(before, key, gain)
     and @taken == before.taken + Int(gain != off) - Int(before.stored(key) != off)
 }
@@ -137,7 +137,7 @@ spec fn Slots.is_in_order(self, slot: Int) -> Bool {
 }
 
 // Whether putting a key in this slot, ahead of any entry that's there, keeps that order.
-spec fn Slots.is_place_for(self, slot: Int, key: u32) -> Bool {
+spec fn Slots.is_slot_for(self, slot: Int, key: u32) -> Bool {
   distance = @steps(@home(key), slot)
   0 <= slot < @count
     and @is_reached(slot, distance)
@@ -167,7 +167,7 @@ spec fn Slots.is_shift_of(
 
 // What holds partway through a removal. Only the entry after the gap may be out of order, and it
 // wouldn't be if it moved into the gap.
-spec fn Slots.is_sound_but_for(self, gap: Int) -> Bool {
+spec fn Slots.is_valid_but_for(self, gap: Int) -> Bool {
   0 <= gap < @count
     and not @is_taken(gap)
     and @taken == @gains.count(gain => gain != off)
@@ -189,7 +189,7 @@ pub proof fn no_path_outruns_the_entries(slots: Slots, key: u32, farthest: Size)
 
 // A search covers the first part of a run, which leaves the rest for an insertion or a removal.
 proof fn path_is_part_of_run(slots: Slots, key: u32) {
-  require slots.is_sound()
+  require slots.is_valid()
 
   spec path = slots.path_length(key)
   spec run = slots.run_length(key)
@@ -205,7 +205,7 @@ proof fn path_is_part_of_run(slots: Slots, key: u32) {
 
 // If any slot is free, a walk from anywhere gets to one before it has gone all the way round.
 proof fn free_slot_is_reached(slots: Slots, from: Int) {
-  require slots.is_sound(), 0 <= from < slots.count
+  require slots.is_valid(), 0 <= from < slots.count
   claim if slots.taken < slots.count { slots.steps_to_free(from) < slots.count }
 
   if slots.gains.find(off) is some(free) {
@@ -215,7 +215,7 @@ proof fn free_slot_is_reached(slots: Slots, from: Int) {
 
 // No slot between a key's home and its entry would make a search give up.
 proof fn path_is_taken(slots: Slots, key: u32) {
-  require slots.is_sound()
+  require slots.is_valid()
 
   spec home = slots.home(key)
   spec end = slots.slot_of(key)
@@ -238,7 +238,7 @@ proof fn path_is_taken(slots: Slots, key: u32) {
 
 // The rule about neighbors, applied at each step back from `end` to `slot`.
 proof fn step_back(slots: Slots, end: Int, slot: Int) {
-  require slots.is_sound(), slots.is_taken(end), 0 <= slot < slots.count
+  require slots.is_valid(), slots.is_taken(end), 0 <= slot < slots.count
   require slots.steps(slot, end) <= slots.distance(end)
   decreases slots.steps(slot, end)
   claim slots.is_taken(slot)
@@ -252,7 +252,7 @@ proof fn step_back(slots: Slots, end: Int, slot: Int) {
 
 // While any slot is free, moving an entry along by one can't take it all the way round to its home.
 proof fn stops_short_of_free_slot(slots: Slots, slot: Int, free: Int) {
-  require slots.is_sound(), slots.is_taken(slot), 0 <= free < slots.count, not slots.is_taken(free)
+  require slots.is_valid(), slots.is_taken(slot), 0 <= free < slots.count, not slots.is_taken(free)
   claim slots.distance(slot) < slots.count - 1
 
   if slots.distance(slot) == slots.count - 1 { step_back(slots, slot, free) }
@@ -260,7 +260,7 @@ proof fn stops_short_of_free_slot(slots: Slots, slot: Int, free: Int) {
 
 // An insertion at `start`, which shifts the entries from there up to the free slot `end`.
 proof fn shift_is_update(before: Slots, after: Slots, start: Int, end: Int, key: u32, gain: F16) {
-  require before.is_sound(), before.stored(key) == off, before.is_place_for(start, key), gain != off
+  require before.is_valid(), before.stored(key) == off, before.is_slot_for(start, key), gain != off
   require 0 <= end < before.count, not before.is_taken(end)
   require every slot in 0..before.count {
     if before.steps(start, slot) < before.steps(start, end) { before.is_taken(slot) }
@@ -305,10 +305,10 @@ proof fn shift_is_update(before: Slots, after: Slots, start: Int, end: Int, key:
 
 // The first step of a removal.
 proof fn freeing_leaves_gap(before: Slots, after: Slots, gap: Int) {
-  require before.is_sound(), before.is_taken(gap)
+  require before.is_valid(), before.is_taken(gap)
   require after.is_like(before), after.taken == before.taken - 1, after.keys == before.keys
   require after.gains == before.gains.with_item_at(gap, off)
-  claim after.is_sound_but_for(gap) and after.has_gains_of(before, before.keys[gap], off)
+  claim after.is_valid_but_for(gap) and after.has_gains_of(before, before.keys[gap], off)
 
   prove every slot in 0..after.count { slot == after.next(gap) or after.is_in_order(slot) } by {
     prove before.is_in_order(slot)
@@ -317,12 +317,12 @@ proof fn freeing_leaves_gap(before: Slots, after: Slots, gap: Int) {
 
 // Each later step. It brings an entry closer to its home, which is why a removal ends.
 proof fn moving_back_moves_gap(before: Slots, after: Slots, gap: Int, next: Int) {
-  require before.is_sound_but_for(gap), next == before.next(gap)
+  require before.is_valid_but_for(gap), next == before.next(gap)
   require before.is_taken(next), before.distance(next) > 0
   require after.is_like(before), after.taken == before.taken
   require after.keys == before.keys.with_item_at(gap, before.keys[next])
   require after.gains == before.gains.with_item_at(gap, before.gains[next]).with_item_at(next, off)
-  claim after.is_sound_but_for(next)
+  claim after.is_valid_but_for(next)
   claim after.distances().sum() < before.distances().sum()
   claim every key: u32 { after.stored(key) == before.stored(key) }
 
@@ -343,7 +343,7 @@ proof fn moving_back_moves_gap(before: Slots, after: Slots, gap: Int, next: Int)
 
 // Each entry passes one of two opposite tests.
 pub proof fn counts_add_up(slots: Slots, test: fn(u32) -> Bool, opposite: fn(u32) -> Bool) {
-  require slots.is_sound(), every key: u32 { test(key) != opposite(key) }
+  require slots.is_valid(), every key: u32 { test(key) != opposite(key) }
   claim slots.count_where(test) + slots.count_where(opposite) == slots.taken
 
   prove every end in 0..=slots.count {
@@ -360,7 +360,7 @@ pub proof fn one_key_adds_one(
   wider: fn(u32) -> Bool,
   added: u32,
 ) {
-  require slots.is_sound(), every key: u32 { key == added or test(key) == wider(key) }
+  require slots.is_valid(), every key: u32 { key == added or test(key) == wider(key) }
   claim slots.count_where(wider) <= slots.count_where(test) + 1
 
   prove every end in 0..=slots.count {

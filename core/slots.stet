@@ -14,7 +14,7 @@ import ./probing { Secret, SlotCount, home_of, home_slot, probe, steps_to }
 const window = 8
 
 // How many slots a scan of the whole table tests at once.
-const block = 64
+const batch = 64
 
 // A slot is free when its gain is `off`, and then its key means nothing. Keys and gains are kept
 // apart so that a slot takes six bytes, with no padding.
@@ -32,7 +32,7 @@ pub data Entry { key: u32, gain: F16 }
 type Search = found(Size) | absent(Size)
 
 pub fn Slots.new(count: SlotCount, secret: Secret) -> Slots {
-  claim result.is_sound() and result.count == count and result.taken == 0
+  claim result.is_valid() and result.count == count and result.taken == 0
   claim result.hash_secret() == secret
   claim every key: u32 { result.stored(key) == off }
 
@@ -50,7 +50,7 @@ pub fn Slots.new(count: SlotCount, secret: Secret) -> Slots {
 // It compares a window of slots at once, and the first window nearly always settles it. It doesn't
 // branch on whether the key was there, since the processor couldn't predict that.
 pub inline fn Slots.get(self, key: u32) -> F16 {
-  proved require @is_sound()
+  proved require @is_valid()
   claim result == @stored(key)
 
   // The answer would be the same if it walked on through a full table, but the audio would stall.
@@ -97,7 +97,7 @@ inline fn first_stop(keys: [u32], gains: [F16], key: u32) -> Size {
 // Returns false, and changes nothing, if the key is new and no slot is free.
 pub fn Slots.put(edit self, key: u32, gain: F16) -> Bool {
   require gain != off
-  proved require @is_sound()
+  proved require @is_valid()
   spec is_new = (old self).stored(key) == off
   claim result == not (is_new and old @taken == @count)
   claim if result { @is_update_of(old self, key, gain) } else { identical(self, old self) }
@@ -114,7 +114,7 @@ pub fn Slots.put(edit self, key: u32, gain: F16) -> Bool {
 }
 
 pub fn Slots.remove(edit self, key: u32) {
-  proved require @is_sound()
+  proved require @is_valid()
   claim @is_update_of(old self, key, off)
   claim old @taken == @count or probe.calls.size <= (old self).run_length(key) + 2
 
@@ -124,7 +124,7 @@ pub fn Slots.remove(edit self, key: u32) {
 
 // Returns the entries whose keys pass a test, in no particular order.
 pub simd fn Slots.entries_where(self, is_wanted: pure fn(u32) -> Bool) -> List<Entry> {
-  proved require @is_sound()
+  proved require @is_valid()
   claim every entry in result {
     is_wanted(entry.key) and entry.gain != off and entry.gain == @stored(entry.key)
   }
@@ -137,16 +137,16 @@ pub simd fn Slots.entries_where(self, is_wanted: pure fn(u32) -> Bool) -> List<E
 
   claim result.all_distinct(entry => entry.key)
 
-  // Going slot by slot is slow, so there's at most a block of that for each entry that's listed.
-  claim Slots.entry_at.calls.size <= block * result.size
+  // Going slot by slot is slow, so there's at most a batch of that for each entry that's listed.
+  claim Slots.entry_at.calls.size <= batch * result.size
 
   var entries = List<Entry>()
-  for start in 0..@count by block {
-    invariant Slots.entry_at.calls.size <= block * entries.size
+  for start in 0..@count by batch {
+    invariant Slots.entry_at.calls.size <= batch * entries.size
 
-    end = min(start + block, @count)
+    end = min(start + batch, @count)
 
-    // Few entries are wanted, so a vector test rules out most blocks. It has to look at the gains
+    // Few entries are wanted, so a vector test rules out most batches. It has to look at the gains
     // too, since a free slot still has a key.
     var wanted: u32 = 0
     for slot in start..end {
@@ -160,7 +160,7 @@ pub simd fn Slots.entries_where(self, is_wanted: pure fn(u32) -> Bool) -> List<E
 
     spec size_before = entries.size
     for slot in start..end {
-      invariant Slots.entry_at.calls.size <= block * size_before + slot - start
+      invariant Slots.entry_at.calls.size <= batch * size_before + slot - start
       invariant entries.size >= size_before
       invariant entries.size > size_before
         or any later in slot..end { @is_taken(later) and is_wanted(@keys[later]) }
@@ -199,7 +199,7 @@ pub simd fn Slots.count_entries_where(self, is_wanted: pure fn(u32) -> Bool) -> 
 // returns how many there were. Unlike `entries_where`, this is for a test that nearly all keys
 // pass.
 pub fn Slots.copy_entries_where(self, edit into: [Entry], is_wanted: pure fn(u32) -> Bool) -> Size {
-  proved require @is_sound() and into.size >= @count_where(is_wanted)
+  proved require @is_valid() and into.size >= @count_where(is_wanted)
   claim result == @count_where(is_wanted) and result <= @taken
   claim every entry in into[..result] {
     is_wanted(entry.key) and entry.gain != off and entry.gain == @stored(entry.key)
@@ -256,10 +256,10 @@ inline fn Slots.entry_at(self, slot: Size) -> Entry {
 
 // Returns the same entries in another number of slots, or none if they don't fit.
 pub fn Slots.resized(self, count: SlotCount) -> Slots? {
-  proved require @is_sound()
+  proved require @is_valid()
   claim (result is none) == (@taken > count)
   claim if result is some(resized) {
-    resized.is_sound()
+    resized.is_valid()
       and resized.count == count
       and resized.hash_secret() == @hash_secret()
       and resized.taken == @taken
@@ -285,10 +285,10 @@ pub fn Slots.resized(self, count: SlotCount) -> Slots? {
 }
 
 fn Slots.search(self, key: u32) -> Search {
-  proved require @is_sound()
+  proved require @is_valid()
   claim match result {
     :found(slot) => @has_at(slot, key)
-    :absent(slot) => @stored(key) == off and (@taken == @count or @is_place_for(slot, key))
+    :absent(slot) => @stored(key) == off and (@taken == @count or @is_slot_for(slot, key))
   }
 
   claim match result {
@@ -326,7 +326,7 @@ fn Slots.displacement(self, slot: Size) -> Size {
 
 // Puts an entry in `start`, and moves each entry from there to the next free slot along by one.
 fn Slots.insert_at(edit self, start: Size, key: u32, gain: F16) {
-  proved require @is_sound() and @stored(key) == off and @is_place_for(start, key)
+  proved require @is_valid() and @stored(key) == off and @is_slot_for(start, key)
   proved require @taken < @count and gain != off
   claim @is_update_of(old self, key, gain)
   claim probe.calls.size <= (old self).steps_to_free(start) + 1
@@ -363,7 +363,7 @@ fn Slots.insert_at(edit self, start: Size, key: u32, gain: F16) {
 // Frees a slot, and moves the entries after it back towards their homes. Otherwise a search for one
 // of those would stop at the gap.
 fn Slots.remove_at(edit self, slot: Size) {
-  proved require @is_sound() and @is_taken(slot)
+  proved require @is_valid() and @is_taken(slot)
   claim @is_update_of(old self, old @keys[slot], off)
   claim old @taken == @count or probe.calls.size <= (old self).steps_to_free(slot)
 
@@ -377,7 +377,7 @@ fn Slots.remove_at(edit self, slot: Size) {
 
   var gap = slot
   loop {
-    invariant @is_sound_but_for(gap) and @has_gains_of(old self, key, off)
+    invariant @is_valid_but_for(gap) and @has_gains_of(old self, key, off)
     invariant if has_free_slot {
       @steps(slot, gap) < length
         and not @is_taken(@ahead(slot, length))

@@ -38,7 +38,7 @@ test "a new key goes ahead of one whose home is later" {
   expect [slots.keys[3], slots.keys[0], slots.keys[1]] == [early[0], early[1], late[0]]
 }
 
-test "removing any one of a full table's colliding keys leaves the rest, and makes room" {
+test "removing any one of a full table's colliding keys leaves the rest, and frees a slot" {
   count = 1 << each(0..=4)
   for home in 0..count {
     keys = colliding_keys(home, count, count + 1)
@@ -101,7 +101,7 @@ test "a lookup by windows agrees with a plain search at every load" {
   }
 }
 
-test "a scan finds the wanted entries in every block" {
+test "a scan finds the wanted entries in every batch" {
   spacing = u32(each(1, 7, 100))
   var slots = Slots(512, secret)
   for key in 0..400 { expect slots.put(u32(key), unity) }
@@ -109,7 +109,7 @@ test "a scan finds the wanted entries in every block" {
   expect found.sorted() == List.filled_by(400, key => u32(key)).filter(key => key % spacing == 0)
 }
 
-test "a copy has the wanted entries and no removed ones, even with no place to spare" {
+test "a copy has the wanted entries and no removed ones, even in a list that only just holds them" {
   spacing = u32(each(1, 7))
   var slots = Slots(64, secret)
   for key in 0..64 { expect slots.put(u32(key), numbered_gain(key)) }

@@ -8,7 +8,7 @@ part sorting_rules
 import ./pairs { unpack }
 import ./slots { Entry }
 
-// How many entries ahead a pass fetches the place that it will write to.
+// How many entries ahead a pass fetches the position that it will write to.
 const lookahead = 16
 
 // `spare` and `cursors` are scratch space. There has to be a cursor for each port that's used.
@@ -58,21 +58,23 @@ inline fn sort_by_port(from: [Entry], edit to: [Entry], edit cursors: [Size], si
       cursors[number] == count_below(from, side, number) + count_at(from, side, number, at)
     }
 
-    invariant every earlier in 0..at { to[place_of(from, side, earlier)] == from[earlier] }
+    invariant every earlier in 0..at { to[position_of(from, side, earlier)] == from[earlier] }
 
-    prove cursors[port(entry, side)] == place_of(from, side, at)
-    prove every earlier in 0..at { place_of(from, side, earlier) != place_of(from, side, at) } by {
-      places_are_in_order(from, side, earlier, at)
+    prove cursors[port(entry, side)] == position_of(from, side, at)
+    prove every earlier in 0..at {
+      position_of(from, side, earlier) != position_of(from, side, at)
+    } by {
+      positions_are_in_order(from, side, earlier, at)
     }
 
     if from.get(at + lookahead) is some(later) { to.prefetch(cursors[port(later, side)]) }
-    place = cursors[port(entry, side)]
-    to[place] = entry
-    cursors[port(entry, side)] = place + 1
+    position = cursors[port(entry, side)]
+    to[position] = entry
+    cursors[port(entry, side)] = position + 1
   }
 }
 
-// Points each port's cursor at the place of its first entry.
+// Points each port's cursor at the position of its first entry.
 inline fn find_starts(entries: [Entry], edit cursors: [Size], side: Side) {
   proved require fits(entries, side, cursors.size)
   claim every number in 0..cursors.size { cursors[number] == count_below(entries, side, number) }

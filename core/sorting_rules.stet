@@ -21,7 +21,7 @@ spec fn count_at(entries: [Entry], side: Side, number: Int, end: Int) -> Int {
 }
 
 // Where a pass puts an entry: after those with lower ports, and after earlier ones with its own.
-spec fn place_of(entries: [Entry], side: Side, at: Int) -> Int {
+spec fn position_of(entries: [Entry], side: Side, at: Int) -> Int {
   opaque
 
   require 0 <= at < entries.size
@@ -38,19 +38,19 @@ spec fn place_of(entries: [Entry], side: Side, at: Int) -> Int {
 }
 
 spec fn is_pass(from: [Entry], to: [Entry], side: Side) -> Bool {
-  to.size == from.size and every at in 0..from.size { to[place_of(from, side, at)] == from[at] }
+  to.size == from.size and every at in 0..from.size { to[position_of(from, side, at)] == from[at] }
 }
 
-// Which entry a pass puts in a place.
-spec fn origin_of(entries: [Entry], side: Side, place: Int) -> Int {
+// Which entry a pass puts in a position.
+spec fn origin_of(entries: [Entry], side: Side, position: Int) -> Int {
   opaque
 
-  require 0 <= place < entries.size
-  claim 0 <= result < entries.size and place_of(entries, side, result) == place by {
-    place_is_filled(entries, side, place, 65_536)
+  require 0 <= position < entries.size
+  claim 0 <= result < entries.size and position_of(entries, side, result) == position by {
+    position_is_filled(entries, side, position, 65_536)
   }
 
-  range_list(0, entries.size).find_where(at => place_of(entries, side, at) == place) else 0
+  range_list(0, entries.size).find_where(at => position_of(entries, side, at) == position) else 0
 }
 
 proof fn below_next(entries: [Entry], side: Side, number: Int) {
@@ -63,42 +63,48 @@ proof fn count_grows(entries: [Entry], side: Side, number: Int, earlier: Int, la
   claim count_at(entries, side, number, earlier) <= count_at(entries, side, number, later)
 }
 
-proof fn places_are_in_order(entries: [Entry], side: Side, a: Int, b: Int) {
+proof fn positions_are_in_order(entries: [Entry], side: Side, a: Int, b: Int) {
   require 0 <= a < entries.size, 0 <= b < entries.size
 
   spec port_a = port(entries[a], side)
   spec port_b = port(entries[b], side)
   claim if port_a < port_b or (port_a == port_b and a < b) {
-    place_of(entries, side, a) < place_of(entries, side, b)
+    position_of(entries, side, a) < position_of(entries, side, b)
   }
 
   if port_a == port_b and a < b { count_grows(entries, side, port_a, a + 1, b) }
 }
 
-// Each place that belongs to a port below `limit` gets an entry.
-proof fn place_is_filled(entries: [Entry], side: Side, place: Int, limit: Int) {
-  require 0 <= limit, 0 <= place < count_below(entries, side, limit)
+// Each position that belongs to a port below `limit` gets an entry.
+proof fn position_is_filled(entries: [Entry], side: Side, position: Int, limit: Int) {
+  require 0 <= limit, 0 <= position < count_below(entries, side, limit)
   decreases limit
-  claim any at in 0..entries.size { place_of(entries, side, at) == place }
+  claim any at in 0..entries.size { position_of(entries, side, at) == position }
 
-  if place < count_below(entries, side, limit - 1) {
-    place_is_filled(entries, side, place, limit - 1)
+  if position < count_below(entries, side, limit - 1) {
+    position_is_filled(entries, side, position, limit - 1)
   } else {
-    ports_place_is_filled(entries, side, place, limit - 1, entries.size)
+    ports_position_is_filled(entries, side, position, limit - 1, entries.size)
   }
 }
 
-proof fn ports_place_is_filled(entries: [Entry], side: Side, place: Int, number: Int, end: Int) {
+proof fn ports_position_is_filled(
+  entries: [Entry],
+  side: Side,
+  position: Int,
+  number: Int,
+  end: Int,
+) {
   require 0 <= end <= entries.size
-  require 0 <= place - count_below(entries, side, number) < count_at(entries, side, number, end)
+  require 0 <= position - count_below(entries, side, number) < count_at(entries, side, number, end)
   decreases end
-  claim any at in 0..entries.size { place_of(entries, side, at) == place }
+  claim any at in 0..entries.size { position_of(entries, side, at) == position }
 
-  if place - count_below(entries, side, number) < count_at(entries, side, number, end - 1) {
-    ports_place_is_filled(entries, side, place, number, end - 1)
+  if position - count_below(entries, side, number) < count_at(entries, side, number, end - 1) {
+    ports_position_is_filled(entries, side, position, number, end - 1)
   } else {
     // The last of these entries is the one that goes there.
-    prove place_of(entries, side, end - 1) == place
+    prove position_of(entries, side, end - 1) == position
   }
 }
 
@@ -107,8 +113,8 @@ proof fn same_entries(from: [Entry], to: [Entry], side: Side) {
   claim every entry in to { from.has(entry) }
   claim every entry in from { to.has(entry) }
 
-  prove every place in 0..to.size { to[place] == from[origin_of(from, side, place)] }
-  prove every at in 0..from.size { to[place_of(from, side, at)] == from[at] }
+  prove every position in 0..to.size { to[position] == from[origin_of(from, side, position)] }
+  prove every at in 0..from.size { to[position_of(from, side, at)] == from[at] }
 }
 
 // The second pass orders the outputs, and keeps the order of inputs that the first one made.
@@ -121,8 +127,8 @@ proof fn two_passes_sort(first: [Entry], middle: [Entry], last: [Entry]) {
     every earlier in 0..later { last[earlier].key < last[later].key }
   } by {
     (a, b) = (origin_of(middle, :output, earlier), origin_of(middle, :output, later))
-    places_are_in_order(middle, :output, b, a)
+    positions_are_in_order(middle, :output, b, a)
     (first_a, first_b) = (origin_of(first, :input, a), origin_of(first, :input, b))
-    places_are_in_order(first, :input, first_b, first_a)
+    positions_are_in_order(first, :input, first_b, first_a)
   }
 }

@@ -9,23 +9,23 @@ const block_length = 4
 const main_left: Output = 100
 
 // This is the part that runs in the audio callback. It returns whether the whole table was mixed.
-fn callback(edit mixer: Mixer, matrix: GainTable, samples: [F32], edit places: [F32]) -> Bool {
+fn callback(edit mixer: Mixer, matrix: GainTable, samples: [F32], edit outputs: [F32]) -> Bool {
   claim never allocates
   claim never frees
 
-  mixer.mix(matrix, samples, edit places) is :complete
+  mixer.mix(matrix, samples, edit outputs) is :complete
 }
 
 // Plays two blocks. The gains fade during the first, and are steady in the second.
 fn show(edit mixer: Mixer, matrix: GainTable) {
   samples = List.filled(port_count * block_length, F32(0.5))
-  var places = List.filled(port_count * block_length, F32(0))
+  var outputs = List.filled(port_count * block_length, F32(0))
   for _ in 0..2 {
-    if not callback(edit mixer, matrix, samples, edit places) {
+    if not callback(edit mixer, matrix, samples, edit outputs) {
       Log.line("the table doesn't fit the mixer")
     }
 
-    Console.print("output {main_left} mixes to {places.chunk(Int(main_left), block_length)}")
+    Console.print("output {main_left} mixes to {outputs.chunk(Int(main_left), block_length)}")
   }
 
   for live in matrix.live_crosspoints(main_left) {

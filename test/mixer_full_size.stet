@@ -13,9 +13,9 @@ fn play(
   samples: [F32],
   report: MixReport = :complete,
 ) -> List<F32> {
-  var places = List.filled(samples.size / mixer.input_count * mixer.output_count, F32.nan())
-  check(mixer.mix(matrix, samples, edit places) == report, "a block's report")
-  places
+  var outputs = List.filled(samples.size / mixer.input_count * mixer.output_count, F32.nan())
+  check(mixer.mix(matrix, samples, edit outputs) == report, "a block's report")
+  outputs
 }
 
 // Each input i feeds output 65,535 - i. A block takes about 5 ms.
@@ -29,10 +29,10 @@ fn check_every_port(secret: [u8]) {
   var quickest = 1h
   for _ in 0..5 {
     start = Clock.monotonic()
-    places = play(edit mixer, matrix, samples)
+    outputs = play(edit mixer, matrix, samples)
     quickest = min(quickest, Clock.monotonic() - start)
-    for at, place in places {
-      check(place == F32(65_535 - at / 48) / 2.0, "a reversed port")
+    for at, sample in outputs {
+      check(sample == F32(65_535 - at / 48) / 2.0, "a reversed port")
     }
   }
 
