@@ -183,7 +183,7 @@ proof fn scene_is_followed(before: Mixer, after: Mixer, matrix: GainTable, is_fu
   prove every input: Input {
     every output: Output {
       key = pairs.pack(input, output)
-      Int(key) == Int(output) * input_limit + Int(input)
+      Int(key) == pairs.key_of(Int(input), Int(output))
         and identical(after.gain(input, output), scenes.stored_in(scene, key).to_f32())
         and identical(before.gain(input, output), scenes.stored_in(sounding, key).to_f32())
         and after.wanted_gain(matrix, input, output)
@@ -223,7 +223,7 @@ proof fn waits_in_both(
     other_keys = other_after.sounding[..other_after.sounding_size].map(entry => entry.key)
     prove every entry in scene { other_keys.has(entry.key) } by {
       (its_input, its_output) = pairs.unpack(entry.key)
-      prove Int(entry.key) == Int(its_output) * input_limit + Int(its_input)
+      prove Int(entry.key) == pairs.key_of(Int(its_input), Int(its_output))
       prove after.gain(its_input, its_output) != 0.0
       prove other_after.gain(its_input, its_output) != 0.0
       at = scenes.index_of(other_after.sounding[..other_after.sounding_size], entry.key)
@@ -233,7 +233,7 @@ proof fn waits_in_both(
     pigeonhole(scene, entry => entry.key, other_keys)
     extra = scenes.index_of(
       other_after.sounding[..other_after.sounding_size],
-      Int(output) * input_limit + Int(input),
+      pairs.key_of(Int(input), Int(output)),
     )
     prove any entry in scene { entry.key == other_keys[extra] }
   }

@@ -150,7 +150,7 @@ fn GainTable.find_cutoff(
 ) -> u32 {
   proved require sorting.is_in_order(kept)
     and kept.size <= room < @playable_count(input_count, output_count)
-  proved require every entry in kept { entry.key < output_count * input_limit }
+  proved require every entry in kept { entry.key < pairs.key_of(0, output_count) }
   claim @size_below(input_count, output_count, result) + kept.size - scenes.split_at(kept, result)
     == room
   claim Slots.count_entries_where.calls.size <= 32
@@ -158,11 +158,11 @@ fn GainTable.find_cutoff(
   claim terminates
 
   proof first_and_last_cutoffs(self, input_count, output_count)
-  var low: u32 = 0, high: Size = output_count * input_limit, taken = kept.size
+  var low: u32 = 0, high = pairs.end_of_outputs(output_count), taken = kept.size
   spec var low_split = 0
   spec var high_split = kept.size
   while taken < room {
-    invariant low < high <= output_count * input_limit
+    invariant low < high <= pairs.key_of(0, output_count)
     invariant scenes.is_split(kept, low_split, low) and scenes.is_split(kept, high_split, high)
     invariant taken == @size_below(input_count, output_count, low) + kept.size - low_split
       and taken <= room

@@ -83,7 +83,7 @@ proof fn first_and_last_cutoffs(
   output_count: PortCount,
 ) {
   claim matrix.size_below(input_count, output_count, 0) == 0
-  claim matrix.size_below(input_count, output_count, output_count * input_limit)
+  claim matrix.size_below(input_count, output_count, pairs.key_of(0, output_count))
     == matrix.playable_count(input_count, output_count)
 }
 

@@ -4,7 +4,7 @@ part mixing_rules
 
 import half { F16 }
 import ./gains { off }
-import ./pairs
+import ./pairs { key_of }
 import ./scenes { gain_in, is_scene, is_split }
 import ./slots { Entry }
 
@@ -85,7 +85,7 @@ simd fn Block.mix_strip<width>(self, start: Size, edit outputs: [F32]) {
   var merge = Merge { in_sounding: 0, in_next: 0 }
   for output in 0..@output_count {
     // The merge has reached this output's first key.
-    invariant @is_merged_to(merge, output * pairs.input_limit)
+    invariant @is_merged_to(merge, key_of(0, output))
     invariant @is_mixed(outputs, start)
     invariant head.calls.size <= 2 * (output + merge.read())
     invariant every done in 0..output { @is_output_mixed(outputs, done, start + width) }
@@ -108,9 +108,9 @@ inline fn Block.add_sources<width>(
   edit merge: Merge,
 ) -> [F32; width] {
   proved require output < @output_count and start + width <= @length
-  proved require @has_valid_scenes() and @is_merged_to(merge, output * pairs.input_limit)
+  proved require @has_valid_scenes() and @is_merged_to(merge, key_of(0, output))
   proved require every lane in 0..width { identical(shares[lane], @share(start + lane)) }
-  claim @is_merged_to(merge, (output + 1) * pairs.input_limit)
+  claim @is_merged_to(merge, key_of(0, output + 1))
   claim every lane in 0..width {
     identical(result[lane], @sum(output, start + lane, @input_count))
   }
@@ -122,8 +122,7 @@ inline fn Block.add_sources<width>(
   var sums = [F32(0); width]
   spec var added = 0
   loop {
-    invariant 0 <= added <= @input_count
-      and @is_merged_to(merge, output * pairs.input_limit + added)
+    invariant 0 <= added <= @input_count and @is_merged_to(merge, key_of(added, output))
     invariant every lane in 0..width { identical(sums[lane], @sum(output, start + lane, added)) }
     invariant head.calls.size <= 2 * (merge.read() - (old merge).read())
     decreases @input_count - added
@@ -133,21 +132,21 @@ inline fn Block.add_sources<width>(
     key = min(sounding_key, next_key)
 
     // No input from `added` up to `reached` is a source.
-    spec reached = min(key - output * pairs.input_limit, @input_count)
+    spec reached = min(key - key_of(0, output), @input_count)
     prove every lane in 0..width { identical(sums[lane], @sum(output, start + lane, reached)) } by {
       gap_adds_nothing(self, merge, output, start + lane, added, reached)
     }
 
-    if key / pairs.input_limit != output { return sums }
+    if key >= pairs.end_of_outputs(output + 1) { return sums }
 
     from = gain_if(sounding_key == key, sounding_gain)
     to = gain_if(next_key == key, next_gain)
-    input = key % pairs.input_limit
+    input = Size(pairs.unpack(u32(key)).0)
     merge.in_sounding += Int(sounding_key == key)
     merge.in_next += Int(next_key == key)
 
     if @next.get(merge.in_next + lookahead) is some(later) {
-      later_first = Int(later.key) % pairs.input_limit * @length + start
+      later_first = Size(pairs.unpack(later.key).0) * @length + start
       for lane in 0..=width by samples_per_line { @samples.prefetch(later_first + lane) }
     }
 
@@ -183,7 +182,7 @@ inline fn write_strip<width>(sums: [F32; width], edit strip: [F32]) {
 
 // Returns an entry's key and gain. Past the end of the scene, the key is above all real ones.
 inline fn head(scene: [Entry], at: Size) -> (Size, F16) {
-  if at < scene.size { (Size(scene[at].key), scene[at].gain) } else { (1 << 32, off) }
+  if at < scene.size { (Size(scene[at].key), scene[at].gain) } else { (pairs.key_limit, off) }
 }
 
 // This chooses between bits so as not to branch, as a crossfade makes the choice unpredictable.

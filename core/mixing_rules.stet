@@ -82,8 +82,8 @@ spec fn Block.is_merged_to(self, merge: Merge, key: Int) -> Bool {
 // The inputs that the merge skips aren't sources.
 proof fn gap_adds_nothing(block: Block, merge: Merge, output: Int, at: Int, from: Int, to: Int) {
   require 0 <= at < block.length, 0 <= from <= to <= block.input_count
-  require block.is_merged_to(merge, output * pairs.input_limit + from)
-  require block.is_merged_to(merge, output * pairs.input_limit + to)
+  require block.is_merged_to(merge, key_of(from, output))
+  require block.is_merged_to(merge, key_of(to, output))
   decreases to - from
   claim identical(block.sum(output, at, to), block.sum(output, at, from))
 

@@ -11,8 +11,8 @@ import ./sorting { is_in_order }
 // Whether a list is a scene of a mixer with these ports.
 pub spec fn is_scene(entries: [Entry], input_count: Int, output_count: Int) -> Bool {
   is_in_order(entries) and every entry in entries {
-    Int(entry.key) % pairs.input_limit < input_count
-      and Int(entry.key) / pairs.input_limit < output_count
+    pairs.input_of(entry.key) < input_count
+      and pairs.output_of(entry.key) < output_count
       and entry.gain.to_f32() != 0.0
       and entry.gain.to_f32().is_finite()
   }
@@ -20,7 +20,7 @@ pub spec fn is_scene(entries: [Entry], input_count: Int, output_count: Int) -> B
 
 // The gain that a scene has for a crosspoint, or zero if it has none.
 pub spec fn gain_in(scene: [Entry], input: Int, output: Int) -> F32 {
-  stored_in(scene, output * pairs.input_limit + input).to_f32()
+  stored_in(scene, pairs.key_of(input, output)).to_f32()
 }
 
 pub spec fn stored_in(scene: [Entry], key: Int) -> F16 {

@@ -47,7 +47,7 @@ spec fn origin_of(entries: [Entry], side: Side, position: Int) -> Int {
 
   require 0 <= position < entries.size
   claim 0 <= result < entries.size and position_of(entries, side, result) == position by {
-    position_is_filled(entries, side, position, 65_536)
+    position_is_filled(entries, side, position, max(pairs.input_limit, pairs.output_limit))
   }
 
   range_list(0, entries.size).find_where(at => position_of(entries, side, at) == position) else 0
