@@ -11,11 +11,11 @@ part mixer, mixer_rules, room, room_rules
 import half { F16 }
 import ./core/gains
 import ./core/mixing { Block }
-import ./core/pairs
+import ./core/pairs { Ports }
 import ./core/probing
 import ./core/scenes
 import ./core/slots { Entry, Slots }
-import ./core/sorting
+import ./core/sorting { Sorter }
 
 // Ports are numbered from 0 to 65,535. `Input.of(n)` and `Output.of(n)` check a number's range.
 pub type Input = pairs.Input

@@ -3,7 +3,7 @@
 part of crosspoint
 
 // A number of inputs or outputs, from 1 to 65,536.
-pub type PortCount = mixing.PortCount
+pub type PortCount = pairs.PortCount
 
 // How much of a table a block was mixed with.
 // - `complete`: all of it.
@@ -46,15 +46,14 @@ pub type Mixer {
 
   // The rest is scratch space, which means nothing between blocks.
   next: List<Entry>,
-  spare: List<Entry>,
-  cursors: List<Size>,
+  sorter: Sorter,
 }
   where sounding_size <= room
     and sounding.size == room
     and next.size == room
-    and spare.size == room
-    and cursors.size == max(input_count, output_count)
-  claim scenes.is_scene(@sounding[..@sounding_size], @input_count, @output_count)
+    and sorter.spare.size == room
+    and sorter.cursors.size == max(input_count, output_count)
+  claim scenes.is_scene(@sounding[..@sounding_size], @ports())
 
 // Returns a mixer whose gains are all zero. `room` is the most live crosspoints that it can
 // play. This allocates, so keep it out of the audio callback.
@@ -75,8 +74,7 @@ pub fn Mixer.new(input_count: PortCount, output_count: PortCount, room: Size) ->
     sounding: List.filled(room, blank),
     sounding_size: 0,
     next: List.filled(room, blank),
-    spare: List.filled(room, blank),
-    cursors: List.filled(max(input_count, output_count), Size(0)),
+    sorter: Sorter(room, Ports { input_count, output_count }),
   }
 }
 
@@ -198,19 +196,13 @@ pub fn Mixer.mix(edit self, matrix: GainTable, samples: [F32], edit places: [F32
 
   (input_count, output_count) = (@input_count, @output_count)
   sounding = @sounding[..@sounding_size]
-  proof the_rest_are_outside(matrix, input_count, output_count)
-  waiting = matrix.count_waiting(input_count, output_count, @room)
+  ports = @ports()
+  proof the_rest_are_outside(matrix, ports)
+  waiting = matrix.count_waiting(ports, @room)
   count = if waiting == 0 {
-    matrix.copy_scene(
-      input_count,
-      output_count,
-      key => has_ports(key, input_count, output_count),
-      edit @next,
-      edit @spare,
-      edit @cursors,
-    )
+    matrix.copy_scene(ports, key => ports.has(key), edit @next, edit @sorter)
   } else {
-    matrix.fill_scene(input_count, output_count, sounding, edit @next, edit @spare, edit @cursors)
+    matrix.fill_scene(ports, sounding, edit @next, edit @sorter)
     @room
   }
 
@@ -224,4 +216,8 @@ pub fn Mixer.mix(edit self, matrix: GainTable, samples: [F32], edit places: [F32
 
   if waiting > 0 { return :no_room(waiting) }
   if count == matrix.live_count() { :complete } else { :left_out(matrix.live_count() - count) }
+}
+
+fn Mixer.ports(self) -> Ports {
+  Ports { input_count: @input_count, output_count: @output_count }
 }

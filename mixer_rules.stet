@@ -68,7 +68,7 @@ spec fn Mixer.block_after(self, before: Mixer, samples: [F32]) -> Block {
 
 // How many live crosspoints have a port at or above these limits.
 pub spec fn GainTable.count_outside(self, input_count: PortCount, output_count: PortCount) -> Int {
-  @slots.count_where(key => not has_ports(key, input_count, output_count))
+  @slots.count_where(key => not Ports { input_count, output_count }.has(key))
 }
 
 // Two mixers of one size that start a block on the same gains, and follow tables with the same
@@ -166,10 +166,9 @@ proof fn scene_is_followed(before: Mixer, after: Mixer, matrix: GainTable, is_fu
   spec scene = after.sounding[..after.sounding_size]
 
   require if is_full {
-    after.sounding_size == after.room
-      and matrix.is_in_turn(after.input_count, after.output_count, sounding, scene)
+    after.sounding_size == after.room and matrix.is_in_turn(after.ports(), sounding, scene)
   } else {
-    matrix.is_whole(after.input_count, after.output_count, scene)
+    matrix.is_whole(after.ports(), scene)
   }
 
   claim after.follows(before, matrix)
@@ -187,7 +186,7 @@ proof fn scene_is_followed(before: Mixer, after: Mixer, matrix: GainTable, is_fu
         and identical(after.gain(input, output), scenes.stored_in(scene, key).to_f32())
         and identical(before.gain(input, output), scenes.stored_in(sounding, key).to_f32())
         and after.wanted_gain(matrix, input, output)
-          == matrix.playable_gain(after.input_count, after.output_count, key).to_f32()
+          == matrix.playable_gain(after.ports(), key).to_f32()
     }
   }
 }

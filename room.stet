@@ -7,38 +7,32 @@
 part of crosspoint
 
 // Returns how many of the live crosspoints between these ports wouldn't fit in the room.
-fn GainTable.count_waiting(
-  self,
-  input_count: PortCount,
-  output_count: PortCount,
-  room: Size,
-) -> Size {
-  claim result == max(@live_count() - @count_outside(input_count, output_count) - room, 0)
+fn GainTable.count_waiting(self, ports: Ports, room: Size) -> Size {
+  claim result
+    == max(@live_count() - @count_outside(ports.input_count, ports.output_count) - room, 0)
 
   // This saves a pass over the slots.
   if @live_count() <= room { return 0 }
-  max(@slots.count_entries_where(key => has_ports(key, input_count, output_count)) - room, 0)
+  max(@slots.count_entries_where(key => ports.has(key)) - room, 0)
 }
 
 // Puts the live crosspoints whose keys pass a test at the start of `scene`, in order of key, and
 // returns how many there are.
 fn GainTable.copy_scene(
   self,
-  input_count: PortCount,
-  output_count: PortCount,
+  ports: Ports,
   is_wanted: pure fn(u32) -> Bool,
   edit scene: [Entry],
-  edit spare: [Entry],
-  edit cursors: [Size],
+  edit sorter: Sorter,
 ) -> Size {
-  require spare.size == scene.size, cursors.size == max(input_count, output_count)
+  require sorter.can_sort(scene.size, ports)
   proved require every key: u32 {
-    if is_wanted(key) { has_ports(key, input_count, output_count) }
+    if is_wanted(key) { ports.has(key) }
   }
 
   proved require scene.size >= @slots.count_where(is_wanted)
   claim result == @slots.count_where(is_wanted)
-  claim scenes.is_scene(scene[..result], input_count, output_count)
+  claim scenes.is_scene(scene[..result], ports)
   claim every key: u32 {
     scenes.stored_in(scene[..result], key)
       == if is_wanted(key) { @slots.stored(key) } else { gains.off }
@@ -49,7 +43,7 @@ fn GainTable.copy_scene(
 
   count = @slots.copy_entries_where(edit scene, is_wanted)
   spec unsorted = scene[..count]
-  sorting.sort(edit scene[..count], edit spare[..count], edit cursors)
+  sorter.sort(edit scene[..count])
 
   proof gains.off_is_zero()
   prove every entry in scene[..count] {
@@ -69,117 +63,88 @@ fn GainTable.copy_scene(
   count
 }
 
-// Gives out every place in `scene`, in order of key. `sounding` has the crosspoints that are
-// sounding.
+// Builds the next scene when there are more playable crosspoints than places, so that it takes all
+// of `scene`. Its end is the sounding crosspoints from the cutoff on, and its start is all below
+// that.
 fn GainTable.fill_scene(
   self,
-  input_count: PortCount,
-  output_count: PortCount,
+  ports: Ports,
   sounding: [Entry],
   edit scene: [Entry],
-  edit spare: [Entry],
-  edit cursors: [Size],
+  edit sorter: Sorter,
 ) {
-  require sounding.size <= scene.size, spare.size == scene.size
-  require cursors.size == max(input_count, output_count)
-  proved require scenes.is_scene(sounding, input_count, output_count)
-  proved require @playable_count(input_count, output_count) > scene.size
-  claim scenes.is_scene(scene, input_count, output_count)
-  claim @is_in_turn(input_count, output_count, sounding, scene)
+  require sounding.size <= scene.size, sorter.can_sort(scene.size, ports)
+  proved require scenes.is_scene(sounding, ports)
+  proved require @playable_count(ports) > scene.size
+  claim scenes.is_scene(scene, ports)
+  claim @is_in_turn(ports, sounding, scene)
   claim Slots.count_entries_where.calls.size <= 32 and Slots.get.calls.size <= sounding.size
   claim never panics
   claim terminates
 
-  kept_count = @copy_still_live(sounding, edit spare)
-  kept = spare[..kept_count]
-  cutoff = @find_cutoff(input_count, output_count, kept, scene.size)
-  later = kept[scenes.split_at(kept, cutoff)..]
-  split = scene.size - later.size
-  spec all_kept = kept
-  scene[split..].copy_from(later)
-  _ = @copy_scene(
-    input_count,
-    output_count,
-    key => is_below(key, input_count, output_count, cutoff),
-    edit scene[..split],
-    edit spare[..split],
-    edit cursors,
-  )
+  start = @copy_still_live(sounding, edit scene)
+  spec kept = scene[start..]
+  cutoff = @find_cutoff(ports, scene[start..], scene.size)
+  split = start + scenes.split_at(scene[start..], cutoff)
 
-  proof parts_make_scene(
-    self,
-    input_count,
-    output_count,
-    sounding,
-    all_kept,
-    cutoff,
-    kept_count - (scene.size - split),
-    scene,
-    split,
-  )
+  // This has to come last. It overwrites the kept crosspoints below the cutoff, which it finds
+  // again in the table, and leaves the others where they are.
+  _ = @copy_scene(ports, key => is_below(key, ports, cutoff), edit scene[..split], edit sorter)
+  proof parts_make_scene(self, ports, sounding, kept, cutoff, scene, split)
 }
 
-// Puts those of `sounding` that are still live at the start of `kept`, with the table's gains, and
-// returns how many there are.
-simd fn GainTable.copy_still_live(self, sounding: [Entry], edit kept: [Entry]) -> Size {
-  require kept.size >= sounding.size
+// Puts the sounding crosspoints that are still live at the end of `scene`, with the table's gains,
+// and returns where they start.
+simd fn GainTable.copy_still_live(self, sounding: [Entry], edit scene: [Entry]) -> Size {
+  require scene.size >= sounding.size
   proved require sorting.is_in_order(sounding)
-  claim result <= sounding.size and @is_kept(sounding, kept[..result])
+  claim result <= scene.size and @is_kept(sounding, scene[result..])
   claim Slots.get.calls.size <= sounding.size
   claim never panics
   claim terminates
 
-  var count: Size = 0
-  for entry in sounding {
+  var start: Size = scene.size
+  for entry in reverse sounding {
+    // One that's no longer live is copied too, and then overwritten, which saves a branch.
     gain = @slots.get(entry.key)
-    kept[count] = Entry { key: entry.key, gain }
-    count += Int(gain != gains.off)
+    scene[start - 1] = Entry { key: entry.key, gain }
+    start -= Int(gain != gains.off)
   }
 
-  count
+  start
 }
 
 // Returns a cutoff at which the scene takes exactly the room. This bisects, as a mixer has nowhere
 // to sort a table that may be of any size.
-fn GainTable.find_cutoff(
-  self,
-  input_count: PortCount,
-  output_count: PortCount,
-  kept: [Entry],
-  room: Size,
-) -> u32 {
-  proved require sorting.is_in_order(kept)
-    and kept.size <= room < @playable_count(input_count, output_count)
-  proved require every entry in kept { entry.key < pairs.key_of(0, output_count) }
-  claim @size_below(input_count, output_count, result) + kept.size - scenes.split_at(kept, result)
-    == room
+fn GainTable.find_cutoff(self, ports: Ports, kept: [Entry], room: Size) -> u32 {
+  proved require sorting.is_in_order(kept) and kept.size <= room < @playable_count(ports)
+  proved require every entry in kept { entry.key < pairs.key_of(0, ports.output_count) }
+  claim @size_below(ports, result) + kept.size - scenes.split_at(kept, result) == room
   claim Slots.count_entries_where.calls.size <= 32
   claim never panics
   claim terminates
 
-  proof first_and_last_cutoffs(self, input_count, output_count)
-  var low: u32 = 0, high = pairs.end_of_outputs(output_count), taken = kept.size
+  proof first_and_last_cutoffs(self, ports)
+  var low: u32 = 0, high = pairs.end_of_outputs(ports.output_count), taken = kept.size
   spec var low_split = 0
   spec var high_split = kept.size
   while taken < room {
-    invariant low < high <= pairs.key_of(0, output_count)
+    invariant low < high <= pairs.key_of(0, ports.output_count)
     invariant scenes.is_split(kept, low_split, low) and scenes.is_split(kept, high_split, high)
-    invariant taken == @size_below(input_count, output_count, low) + kept.size - low_split
-      and taken <= room
-    invariant @size_below(input_count, output_count, high) + kept.size - high_split > room
+    invariant taken == @size_below(ports, low) + kept.size - low_split and taken <= room
+    invariant @size_below(ports, high) + kept.size - high_split > room
     invariant Slots.count_entries_where.calls.size <= 32
       and high - low <= 1 << (32 - Slots.count_entries_where.calls.size)
     decreases high - low
 
-    proof one_more_at_most(self, input_count, output_count, low)
+    proof one_more_at_most(self, ports, low)
     prove low_split <= high_split
 
     // The scene is too small at `low` and too large at `high`, so there's a cutoff between them.
     prove high > low + 1
 
     middle = u32((low + high) / 2)
-    size =
-      @count_below(input_count, output_count, middle) + kept.size - scenes.split_at(kept, middle)
+    size = @count_below(ports, middle) + kept.size - scenes.split_at(kept, middle)
     if size > room {
       high = middle
       spec high_split = scenes.split_at(kept, middle)
@@ -194,22 +159,10 @@ fn GainTable.find_cutoff(
 }
 
 // Returns how many live crosspoints between these ports have keys below the cutoff.
-fn GainTable.count_below(
-  self,
-  input_count: PortCount,
-  output_count: PortCount,
-  cutoff: u32,
-) -> Size {
-  claim result == @size_below(input_count, output_count, cutoff)
+fn GainTable.count_below(self, ports: Ports, cutoff: u32) -> Size {
+  claim result == @size_below(ports, cutoff)
 
-  @slots.count_entries_where(key => is_below(key, input_count, output_count, cutoff))
+  @slots.count_entries_where(key => is_below(key, ports, cutoff))
 }
 
-fn has_ports(key: u32, input_count: Int, output_count: Int) -> Bool {
-  (input, output) = pairs.unpack(key)
-  Int(input) < input_count and Int(output) < output_count
-}
-
-fn is_below(key: u32, input_count: PortCount, output_count: PortCount, cutoff: u32) -> Bool {
-  has_ports(key, input_count, output_count) and key < cutoff
-}
+fn is_below(key: u32, ports: Ports, cutoff: u32) -> Bool { ports.has(key) and key < cutoff }

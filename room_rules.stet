@@ -4,50 +4,27 @@
 part of crosspoint
 
 // How many live crosspoints between these ports have keys below the cutoff.
-spec fn GainTable.size_below(
-  self,
-  input_count: PortCount,
-  output_count: PortCount,
-  cutoff: Int,
-) -> Int {
-  @slots.count_where(key => has_ports(key, input_count, output_count) and key < cutoff)
+spec fn GainTable.size_below(self, ports: Ports, cutoff: Int) -> Int {
+  @slots.count_where(key => ports.has(key) and key < cutoff)
 }
 
-spec fn GainTable.playable_count(self, input_count: PortCount, output_count: PortCount) -> Int {
-  @slots.count_where(key => has_ports(key, input_count, output_count))
+spec fn GainTable.playable_count(self, ports: Ports) -> Int {
+  @slots.count_where(key => ports.has(key))
 }
 
-spec fn GainTable.playable_gain(
-  self,
-  input_count: PortCount,
-  output_count: PortCount,
-  key: u32,
-) -> F16 {
-  if has_ports(key, input_count, output_count) { @slots.stored(key) } else { gains.off }
+spec fn GainTable.playable_gain(self, ports: Ports, key: u32) -> F16 {
+  if ports.has(key) { @slots.stored(key) } else { gains.off }
 }
 
 // Whether a scene has all of the crosspoints between these ports.
-spec fn GainTable.is_whole(
-  self,
-  input_count: PortCount,
-  output_count: PortCount,
-  scene: [Entry],
-) -> Bool {
-  every key: u32 {
-    scenes.stored_in(scene, key) == @playable_gain(input_count, output_count, key)
-  }
+spec fn GainTable.is_whole(self, ports: Ports, scene: [Entry]) -> Bool {
+  every key: u32 { scenes.stored_in(scene, key) == @playable_gain(ports, key) }
 }
 
 // Whether it has the sounding ones, and of the others the first few in order of key.
-spec fn GainTable.is_in_turn(
-  self,
-  input_count: PortCount,
-  output_count: PortCount,
-  sounding: [Entry],
-  scene: [Entry],
-) -> Bool {
+spec fn GainTable.is_in_turn(self, ports: Ports, sounding: [Entry], scene: [Entry]) -> Bool {
   every key: u32 {
-    scenes.stored_in(scene, key) == @playable_gain(input_count, output_count, key)
+    scenes.stored_in(scene, key) == @playable_gain(ports, key)
       or (scenes.stored_in(scene, key) == gains.off
         and scenes.stored_in(sounding, key) == gains.off
         and every other: u32 {
@@ -60,68 +37,54 @@ spec fn GainTable.is_in_turn(
 }
 
 // Raising the cutoff by one lets in at most one crosspoint, so the search can't skip over the room.
-proof fn one_more_at_most(
-  matrix: GainTable,
-  input_count: PortCount,
-  output_count: PortCount,
-  cutoff: u32,
-) {
-  claim matrix.size_below(input_count, output_count, cutoff + 1)
-    <= matrix.size_below(input_count, output_count, cutoff) + 1
+proof fn one_more_at_most(matrix: GainTable, ports: Ports, cutoff: u32) {
+  claim matrix.size_below(ports, cutoff + 1) <= matrix.size_below(ports, cutoff) + 1
 
   slots.one_key_adds_one(
     matrix.slots,
-    key => has_ports(key, input_count, output_count) and key < cutoff,
-    key => has_ports(key, input_count, output_count) and key < cutoff + 1,
+    key => ports.has(key) and key < cutoff,
+    key => ports.has(key) and key < cutoff + 1,
     cutoff,
   )
 }
 
-proof fn first_and_last_cutoffs(
-  matrix: GainTable,
-  input_count: PortCount,
-  output_count: PortCount,
-) {
-  claim matrix.size_below(input_count, output_count, 0) == 0
-  claim matrix.size_below(input_count, output_count, pairs.key_of(0, output_count))
-    == matrix.playable_count(input_count, output_count)
+proof fn first_and_last_cutoffs(matrix: GainTable, ports: Ports) {
+  claim matrix.size_below(ports, 0) == 0
+  claim matrix.size_below(ports, pairs.key_of(0, ports.output_count))
+    == matrix.playable_count(ports)
 }
 
-proof fn the_rest_are_outside(matrix: GainTable, input_count: PortCount, output_count: PortCount) {
-  claim matrix.playable_count(input_count, output_count)
-    == matrix.live_count() - matrix.count_outside(input_count, output_count)
-  claim matrix.count_outside(input_count, output_count) >= 0
+proof fn the_rest_are_outside(matrix: GainTable, ports: Ports) {
+  claim matrix.playable_count(ports)
+    == matrix.live_count() - matrix.count_outside(ports.input_count, ports.output_count)
+  claim matrix.count_outside(ports.input_count, ports.output_count) >= 0
 
-  slots.counts_add_up(
-    matrix.slots,
-    key => has_ports(key, input_count, output_count),
-    key => not has_ports(key, input_count, output_count),
-  )
+  slots.counts_add_up(matrix.slots, key => ports.has(key), key => not ports.has(key))
 }
 
 // The scene is the table's entries below the cutoff, and then the kept ones from there on.
 proof fn parts_make_scene(
   matrix: GainTable,
-  input_count: PortCount,
-  output_count: PortCount,
+  ports: Ports,
   sounding: [Entry],
   kept: [Entry],
   cutoff: u32,
-  skipped: Int,
   scene: [Entry],
   split: Int,
 ) {
-  require scenes.is_scene(sounding, input_count, output_count), matrix.is_kept(sounding, kept)
+  spec skipped = kept.size - (scene.size - split)
+
+  require scenes.is_scene(sounding, ports), matrix.is_kept(sounding, kept)
   require scenes.is_split(kept, skipped, cutoff), 0 <= split <= scene.size
   require scene[split..] == kept[skipped..]
-  require scenes.is_scene(scene[..split], input_count, output_count)
+  require scenes.is_scene(scene[..split], ports)
   require every key: u32 {
     scenes.stored_in(scene[..split], key)
-      == if key < cutoff { matrix.playable_gain(input_count, output_count, key) } else { gains.off }
+      == if key < cutoff { matrix.playable_gain(ports, key) } else { gains.off }
   }
 
-  claim scenes.is_scene(scene, input_count, output_count)
-  claim matrix.is_in_turn(input_count, output_count, sounding, scene)
+  claim scenes.is_scene(scene, ports)
+  claim matrix.is_in_turn(ports, sounding, scene)
 
   gains.off_is_zero()
   prove every at in 0..split {

@@ -4,11 +4,9 @@ part mixing_rules
 
 import half { F16 }
 import ./gains { off }
-import ./pairs { key_of }
+import ./pairs { PortCount, Ports, key_of }
 import ./scenes { gain_in, is_scene, is_split }
 import ./slots { Entry }
-
-pub type PortCount = Int where 1 <= it <= pairs.input_limit
 
 // How many sources ahead the samples are fetched into the cache, a line at a time.
 const lookahead = 8

@@ -52,7 +52,8 @@ spec fn Block.share(self, at: Int) -> F32 {
 }
 
 pub spec fn Block.has_valid_scenes(self) -> Bool {
-  is_scene(@sounding, @input_count, @output_count) and is_scene(@next, @input_count, @output_count)
+  ports = Ports { input_count: @input_count, output_count: @output_count }
+  is_scene(@sounding, ports) and is_scene(@next, ports)
 }
 
 // Whether the first `end` samples of every output are right.

@@ -17,6 +17,17 @@ pub const key_limit = output_limit << input_bits
 pub type Input = distinct u16
 pub type Output = distinct u16
 
+pub type PortCount = Int where 1 <= it <= input_limit
+
+// The ports that a mixer has, which are the first few inputs and the first few outputs.
+pub data Ports { input_count: PortCount, output_count: PortCount }
+
+// Whether both ports of a key are among these.
+pub fn Ports.has(self, key: u32) -> Bool {
+  (input, output) = unpack(key)
+  Int(input) < @input_count and Int(output) < @output_count
+}
+
 pub fn pack(input: Input, output: Output) -> u32 {
   claim result == key_of(Int(input), Int(output))
 

@@ -4,15 +4,15 @@
 
 import half { F16 }
 import ./gains { off }
-import ./pairs
+import ./pairs { Ports }
 import ./slots { Entry }
 import ./sorting { is_in_order }
 
 // Whether a list is a scene of a mixer with these ports.
-pub spec fn is_scene(entries: [Entry], input_count: Int, output_count: Int) -> Bool {
+pub spec fn is_scene(entries: [Entry], ports: Ports) -> Bool {
   is_in_order(entries) and every entry in entries {
-    pairs.input_of(entry.key) < input_count
-      and pairs.output_of(entry.key) < output_count
+    pairs.input_of(entry.key) < ports.input_count
+      and pairs.output_of(entry.key) < ports.output_count
       and entry.gain.to_f32() != 0.0
       and entry.gain.to_f32().is_finite()
   }

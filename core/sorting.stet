@@ -5,26 +5,43 @@
 
 part sorting_rules
 
-import ./pairs { unpack }
+import ./gains
+import ./pairs { Ports, unpack }
 import ./slots { Entry }
 
 // How many entries ahead a pass fetches the position that it will write to.
 const lookahead = 16
 
-// `spare` and `cursors` are scratch space. There has to be a cursor for each port that's used.
-pub fn sort(edit entries: [Entry], edit spare: [Entry], edit cursors: [Size]) {
-  require spare.size == entries.size
+// The scratch space for a sort, which means nothing between two of them. `spare` has the entries
+// between the passes, and there's a cursor for each port that's used.
+pub type Sorter { pub readonly spare: List<Entry>, pub readonly cursors: List<Size> }
+
+// Returns a sorter for up to `size` entries between these ports. This allocates.
+pub fn Sorter.new(size: Size, ports: Ports) -> Sorter {
+  Sorter {
+    spare: List.filled(size, Entry { key: 0, gain: gains.off }),
+    cursors: List.filled(max(ports.input_count, ports.output_count), Size(0)),
+  }
+}
+
+pub fn Sorter.can_sort(self, size: Size, ports: Ports) -> Bool {
+  @spare.size >= size and @cursors.size >= max(ports.input_count, ports.output_count)
+}
+
+pub fn Sorter.sort(edit self, edit entries: [Entry]) {
+  require @spare.size >= entries.size
   proved require entries.all_distinct(entry => entry.key)
-  proved require fits(entries, :input, cursors.size) and fits(entries, :output, cursors.size)
+  proved require fits(entries, :input, @cursors.size) and fits(entries, :output, @cursors.size)
   claim is_in_order(entries)
   claim every entry in entries { (old entries).has(entry) }
   claim every entry in old entries { entries.has(entry) }
   claim never panics
   claim terminates
 
-  sort_by_port(entries, edit spare, edit cursors, :input)
+  edit spare = @spare[..entries.size]
+  sort_by_port(entries, edit spare, edit @cursors, :input)
   proof same_entries(entries, spare, :input)
-  sort_by_port(spare, edit entries, edit cursors, :output)
+  sort_by_port(spare, edit entries, edit @cursors, :output)
   proof same_entries(spare, entries, :output)
   proof two_passes_sort(old entries, spare, entries)
 }

@@ -10,8 +10,8 @@ fn check_sort(ports: [(Int, Int)], port_count: Size) {
   })
 
   expected = entries.sorted_by(entry => entry.key)
-  var spare = entries.reversed(), cursors = List.filled(port_count, Size(99))
-  sort(edit entries, edit spare, edit cursors)
+  var sorter = Sorter { spare: entries.reversed(), cursors: List.filled(port_count, Size(99)) }
+  sorter.sort(edit entries)
   expect entries == expected
 }
 
