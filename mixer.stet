@@ -189,33 +189,29 @@ pub fn Mixer.mix(edit self, matrix: GainTable, samples: [F32], edit places: [F32
     <= if playable > @room { 33 } else { Int(matrix.live_count() > @room) }
   claim Slots.get.calls.size <= if playable > @room { (old self).sounding_count() } else { 0 }
 
-  length = samples.size / @input_count
-  if samples.size != @input_count * length or places.size != @output_count.checked_mul(length) {
-    fail WrongSize {}
-  }
-
-  (input_count, output_count) = (@input_count, @output_count)
+  length = @block_length(samples.size, places.size) else fail WrongSize {}
   sounding = @sounding[..@sounding_size]
-  ports = @ports()
-  proof the_rest_are_outside(matrix, ports)
-  waiting = matrix.count_waiting(ports, @room)
-  count = if waiting == 0 {
-    matrix.copy_scene(ports, key => ports.has(key), edit @next, edit @sorter)
-  } else {
-    matrix.fill_scene(ports, sounding, edit @next, edit @sorter)
-    @room
-  }
+  (size, report) = matrix.choose_scene(@ports(), sounding, edit @next, edit @sorter)
 
+  // A block of no samples has no time for a fade, so the same scene goes on sounding.
   if length > 0 {
-    next = @next[..count]
+    (input_count, output_count, next) = (@input_count, @output_count, @next[..size])
     Block { input_count, output_count, length, sounding, next, samples }.mix(edit places)
     swap(edit @sounding, edit @next)
-    @sounding_size = count
-    proof scene_is_followed(old self, self, matrix, waiting > 0)
+    @sounding_size = size
+    proof turns_are_followed(old self, self, matrix)
+    proof whole_scene_is_wanted(self, matrix)
   }
 
-  if waiting > 0 { return :no_room(waiting) }
-  if count == matrix.live_count() { :complete } else { :left_out(matrix.live_count() - count) }
+  report
+}
+
+// Returns the number of samples for each port, or none unless that's the same whole number for the
+// inputs and the outputs.
+fn Mixer.block_length(self, input_size: Size, output_size: Size) -> Size? {
+  length = input_size / @input_count
+  if input_size != @input_count * length { return none }
+  if output_size == @output_count.checked_mul(length) { length } else { none }
 }
 
 fn Mixer.ports(self) -> Ports {

@@ -3,11 +3,14 @@
 
 part of crosspoint
 
+// The scene that's sounding.
+spec fn Mixer.scene(self) -> [Entry] { @sounding[..@sounding_size] }
+
 // The gain on which the last block ended. Only claims can read it.
 pub spec fn Mixer.gain(self, input: Input, output: Output) -> F32 {
   claim result.is_finite() by { gains.off_is_zero() }
 
-  scenes.gain_in(@sounding[..@sounding_size], Int(input), Int(output))
+  scenes.gain_in(@scene(), Int(input), Int(output))
 }
 
 // How many of those gains aren't zero.
@@ -60,8 +63,8 @@ spec fn Mixer.block_after(self, before: Mixer, samples: [F32]) -> Block {
     input_count: @input_count,
     output_count: @output_count,
     length: samples.size / @input_count,
-    sounding: before.sounding[..before.sounding_size],
-    next: @sounding[..@sounding_size],
+    sounding: before.scene(),
+    next: @scene(),
     samples,
   }
 }
@@ -160,35 +163,41 @@ pub proof fn no_source_is_silence(
   mixing.no_source_is_silence(after.block_after(before, samples), Int(output), at)
 }
 
-// Turns what's known about keys into what's claimed about ports.
-proof fn scene_is_followed(before: Mixer, after: Mixer, matrix: GainTable, is_full: Bool) {
-  spec sounding = before.sounding[..before.sounding_size]
-  spec scene = after.sounding[..after.sounding_size]
+// The room's claims are about keys, and the mixer's are about ports. This lemma and the next turn
+// the one into the other.
+proof fn turns_are_followed(before: Mixer, after: Mixer, matrix: GainTable) {
+  require matrix.is_in_turn(after.ports(), after.room, before.scene(), after.scene())
+  claim after.follows(before, matrix)
 
-  require if is_full {
-    after.sounding_size == after.room and matrix.is_in_turn(after.ports(), sounding, scene)
-  } else {
-    matrix.is_whole(after.ports(), scene)
+  gains.off_is_zero()
+  gains_by_key(before, matrix)
+  gains_by_key(after, matrix)
+}
+
+proof fn whole_scene_is_wanted(mixer: Mixer, matrix: GainTable) {
+  claim if matrix.is_whole(mixer.ports(), mixer.scene()) {
+    every input: Input {
+      every output: Output {
+        mixer.gain(input, output) == mixer.wanted_gain(matrix, input, output)
+      }
+    }
   }
 
-  claim after.follows(before, matrix)
-  claim is_full or every input: Input {
+  gains_by_key(mixer, matrix)
+}
+
+proof fn gains_by_key(mixer: Mixer, matrix: GainTable) {
+  claim every input: Input {
     every output: Output {
-      after.gain(input, output) == after.wanted_gain(matrix, input, output)
+      key = pairs.pack(input, output)
+      Int(key) == pairs.key_of(Int(input), Int(output))
+        and identical(mixer.gain(input, output), scenes.stored_in(mixer.scene(), key).to_f32())
+        and mixer.wanted_gain(matrix, input, output)
+          == matrix.playable_gain(mixer.ports(), key).to_f32()
     }
   }
 
   gains.off_is_zero()
-  prove every input: Input {
-    every output: Output {
-      key = pairs.pack(input, output)
-      Int(key) == pairs.key_of(Int(input), Int(output))
-        and identical(after.gain(input, output), scenes.stored_in(scene, key).to_f32())
-        and identical(before.gain(input, output), scenes.stored_in(sounding, key).to_f32())
-        and after.wanted_gain(matrix, input, output)
-          == matrix.playable_gain(after.ports(), key).to_f32()
-    }
-  }
 }
 
 // If the other mixer played a crosspoint that waits in this one, it would also play all that this
@@ -218,22 +227,19 @@ proof fn waits_in_both(
 
   gains.off_is_zero()
   if other_after.gain(input, output) != 0.0 {
-    scene = after.sounding[..after.sounding_size]
-    other_keys = other_after.sounding[..other_after.sounding_size].map(entry => entry.key)
+    scene = after.scene()
+    other_keys = other_after.scene().map(entry => entry.key)
     prove every entry in scene { other_keys.has(entry.key) } by {
       (its_input, its_output) = pairs.unpack(entry.key)
       prove Int(entry.key) == pairs.key_of(Int(its_input), Int(its_output))
       prove after.gain(its_input, its_output) != 0.0
       prove other_after.gain(its_input, its_output) != 0.0
-      at = scenes.index_of(other_after.sounding[..other_after.sounding_size], entry.key)
+      at = scenes.index_of(other_after.scene(), entry.key)
       prove other_keys[at] == entry.key
     }
 
     pigeonhole(scene, entry => entry.key, other_keys)
-    extra = scenes.index_of(
-      other_after.sounding[..other_after.sounding_size],
-      pairs.key_of(Int(input), Int(output)),
-    )
+    extra = scenes.index_of(other_after.scene(), pairs.key_of(Int(input), Int(output)))
     prove any entry in scene { entry.key == other_keys[extra] }
   }
 }

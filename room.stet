@@ -1,12 +1,57 @@
-// Chooses the crosspoints that a mixer plays, when a table has more than it has room for.
+// Chooses the next scene, which is to say who gets a place in a mixer's room.
 //
-// Those that are sounding keep their places. The others get free places in order of key, since
-// anything that followed the slots would differ between a main router and its standby. So the scene
-// is all of the crosspoints below some key, the cutoff, and just the sounding ones from there on.
+// A crosspoint is playable if it's live and the mixer has both its ports. If there are more of
+// those than places, the ones that are sounding keep their places. The others get free places in
+// order of key, since anything that followed the slots would differ between a main router and its
+// standby. So the scene is all of the playable crosspoints below some key, the cutoff, and just the
+// sounding ones from there on.
 
 part of crosspoint
 
-// Returns how many of the live crosspoints between these ports wouldn't fit in the room.
+// Puts the next scene at the start of `scene`, which is as long as the room. Returns the scene's
+// size, and how much of the table is in it.
+fn GainTable.choose_scene(
+  self,
+  ports: Ports,
+  sounding: [Entry],
+  edit scene: [Entry],
+  edit sorter: Sorter,
+) -> (Size, MixReport) {
+  spec room = scene.size
+  spec playable = @playable_count(ports)
+  spec outside = @count_outside(ports.input_count, ports.output_count)
+
+  require sounding.size <= scene.size, sorter.can_sort(scene.size, ports)
+  proved require scenes.is_scene(sounding, ports)
+  claim playable == @live_count() - outside
+  claim result.0 == min(playable, room) and scenes.is_scene(scene[..result.0], ports)
+  claim @is_in_turn(ports, room, sounding, scene[..result.0])
+  claim if playable <= room { @is_whole(ports, scene[..result.0]) }
+  claim match result.1 {
+    :complete => playable <= room and outside == 0
+    :left_out(count) => playable <= room and count == outside and count > 0
+    :no_room(count) => count == playable - room and count > 0
+  }
+
+  claim Slots.count_entries_where.calls.size
+    <= if playable > room { 33 } else { Int(@live_count() > room) }
+  claim Slots.get.calls.size <= if playable > room { sounding.size } else { 0 }
+  claim never panics
+  claim terminates
+
+  proof the_rest_are_outside(self, ports)
+  waiting = @count_waiting(ports, scene.size)
+  if waiting > 0 {
+    @fill_scene(ports, sounding, edit scene, edit sorter)
+    return (scene.size, :no_room(waiting))
+  }
+
+  size = @copy_scene(ports, key => ports.has(key), edit scene, edit sorter)
+  left_out = @live_count() - size
+  (size, if left_out > 0 { :left_out(left_out) } else { :complete })
+}
+
+// Returns how many of the playable crosspoints wouldn't fit in the room.
 fn GainTable.count_waiting(self, ports: Ports, room: Size) -> Size {
   claim result
     == max(@live_count() - @count_outside(ports.input_count, ports.output_count) - room, 0)
@@ -63,9 +108,8 @@ fn GainTable.copy_scene(
   count
 }
 
-// Builds the next scene when there are more playable crosspoints than places, so that it takes all
-// of `scene`. Its end is the sounding crosspoints from the cutoff on, and its start is all below
-// that.
+// Gives out every place, when there are more playable crosspoints than that. The scene starts with
+// all of those below the cutoff, and ends with the sounding ones from there on.
 fn GainTable.fill_scene(
   self,
   ports: Ports,
@@ -77,7 +121,7 @@ fn GainTable.fill_scene(
   proved require scenes.is_scene(sounding, ports)
   proved require @playable_count(ports) > scene.size
   claim scenes.is_scene(scene, ports)
-  claim @is_in_turn(ports, sounding, scene)
+  claim @is_in_turn(ports, scene.size, sounding, scene)
   claim Slots.count_entries_where.calls.size <= 32 and Slots.get.calls.size <= sounding.size
   claim never panics
   claim terminates
@@ -158,7 +202,7 @@ fn GainTable.find_cutoff(self, ports: Ports, kept: [Entry], room: Size) -> u32 {
   low
 }
 
-// Returns how many live crosspoints between these ports have keys below the cutoff.
+// Returns how many playable crosspoints have keys below the cutoff.
 fn GainTable.count_below(self, ports: Ports, cutoff: u32) -> Size {
   claim result == @size_below(ports, cutoff)
 

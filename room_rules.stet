@@ -3,7 +3,7 @@
 
 part of crosspoint
 
-// How many live crosspoints between these ports have keys below the cutoff.
+// How many playable crosspoints have keys below the cutoff.
 spec fn GainTable.size_below(self, ports: Ports, cutoff: Int) -> Int {
   @slots.count_where(key => ports.has(key) and key < cutoff)
 }
@@ -16,17 +16,25 @@ spec fn GainTable.playable_gain(self, ports: Ports, key: u32) -> F16 {
   if ports.has(key) { @slots.stored(key) } else { gains.off }
 }
 
-// Whether a scene has all of the crosspoints between these ports.
+// Whether a scene has all of the playable crosspoints.
 spec fn GainTable.is_whole(self, ports: Ports, scene: [Entry]) -> Bool {
   every key: u32 { scenes.stored_in(scene, key) == @playable_gain(ports, key) }
 }
 
-// Whether it has the sounding ones, and of the others the first few in order of key.
-spec fn GainTable.is_in_turn(self, ports: Ports, sounding: [Entry], scene: [Entry]) -> Bool {
+// Whether it has the sounding ones, and of the others the first few in order of key, until the room
+// is full.
+spec fn GainTable.is_in_turn(
+  self,
+  ports: Ports,
+  room: Size,
+  sounding: [Entry],
+  scene: [Entry],
+) -> Bool {
   every key: u32 {
     scenes.stored_in(scene, key) == @playable_gain(ports, key)
       or (scenes.stored_in(scene, key) == gains.off
         and scenes.stored_in(sounding, key) == gains.off
+        and scene.size == room
         and every other: u32 {
           if scenes.stored_in(scene, other) != gains.off
               and scenes.stored_in(sounding, other) == gains.off {
@@ -84,7 +92,7 @@ proof fn parts_make_scene(
   }
 
   claim scenes.is_scene(scene, ports)
-  claim matrix.is_in_turn(ports, sounding, scene)
+  claim matrix.is_in_turn(ports, scene.size, sounding, scene)
 
   gains.off_is_zero()
   prove every at in 0..split {
