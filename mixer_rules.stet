@@ -3,6 +3,10 @@
 
 part of crosspoint
 
+// The most items that any list can have in Stet. A list in a proof has no such limit, so whatever
+// puts its samples in a Block, which is a type of the running code, has to require this.
+const max_list_size = 1 << 48
+
 // The scene that's sounding.
 spec fn Mixer.scene(self) -> [Entry] { @sounding[..@sounding_size] }
 
@@ -50,14 +54,14 @@ pub spec fn Mixer.follows(self, before: Mixer, matrix: GainTable) -> Bool {
 // An output's sample, in a block that fades from the gains of `before` to this mixer's.
 // core/mixing_rules.stet has the arithmetic.
 pub spec fn Mixer.heard(self, before: Mixer, samples: [F32], output: Int, at: Int) -> F32 {
-  require samples.size <= 1 << 48, samples.size % @input_count == 0
+  require samples.size <= max_list_size, samples.size % @input_count == 0
   require 0 <= at < samples.size / @input_count
 
   @block_after(before, samples).heard(output, at)
 }
 
 spec fn Mixer.block_after(self, before: Mixer, samples: [F32]) -> Block {
-  require samples.size <= 1 << 48, samples.size % @input_count == 0
+  require samples.size <= max_list_size, samples.size % @input_count == 0
 
   Block {
     input_count: @input_count,
@@ -120,7 +124,7 @@ pub proof fn only_gains_and_sources_matter(
 ) {
   spec n = samples.size / after.input_count
 
-  require samples.size <= 1 << 48, samples.size % after.input_count == 0, at < n
+  require samples.size <= max_list_size, samples.size % after.input_count == 0, at < n
   require other_after.input_count == after.input_count, other_samples.size == samples.size
   require every input in 0..after.input_count {
     (from, to) = (before.gain(Input(input), output), after.gain(Input(input), output))
@@ -152,7 +156,7 @@ pub proof fn no_source_is_silence(
   output: Output,
   at: Size,
 ) {
-  require samples.size <= 1 << 48, samples.size % after.input_count == 0
+  require samples.size <= max_list_size, samples.size % after.input_count == 0
   require at < samples.size / after.input_count
   require every input in 0..after.input_count {
     before.gain(Input(input), output) == 0.0 and after.gain(Input(input), output) == 0.0

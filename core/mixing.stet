@@ -178,7 +178,8 @@ inline fn write_strip<width>(sums: [F32; width], edit strip: [F32]) {
   for lane in 0..width { strip[lane] = finite_or_zero(sums[lane]) }
 }
 
-// Returns an entry's key and gain. Past the end of the scene, the key is above all real ones.
+// Returns an entry's key and gain. Past the end of the scene, the key is above all real ones. The
+// claims on a block's work count the calls of this, so every search for a source has to use it.
 inline fn head(scene: [Entry], at: Size) -> (Size, F16) {
   if at < scene.size { (Size(scene[at].key), scene[at].gain) } else { (pairs.key_limit, off) }
 }

@@ -196,8 +196,9 @@ pub simd fn Slots.count_entries_where(self, is_wanted: pure fn(u32) -> Bool) -> 
 }
 
 // Copies the entries whose keys pass a test to the start of `into`, in no particular order, and
-// returns how many there were. Unlike `entries_where`, this is for a test that nearly all keys
-// pass.
+// returns how many there were. Unlike `entries_where`, it doesn't allocate, and it goes slot by
+// slot however few keys pass, until `into` is full. It branches on the test, so it's quickest when
+// nearly all of them pass or nearly none do.
 pub fn Slots.copy_entries_where(self, edit into: [Entry], is_wanted: pure fn(u32) -> Bool) -> Size {
   proved require @is_valid() and into.size >= @count_where(is_wanted)
   claim result == @count_where(is_wanted) and result <= @taken
@@ -248,6 +249,8 @@ pub fn Slots.copy_entries_where(self, edit into: [Entry], is_wanted: pure fn(u32
   copied
 }
 
+// The claim on `entries_where` counts the calls of this, to limit how many single slots it reads.
+// Reading the lists directly there would leave that claim true, but saying nothing.
 inline fn Slots.entry_at(self, slot: Size) -> Entry {
   require slot < @count
 
