@@ -135,16 +135,16 @@ inline fn Block.add_sources<width>(
       gap_adds_nothing(self, merge, output, start + lane, added, reached)
     }
 
-    (input, its_output) = pairs.port_numbers(key)
-    if its_output != output { return sums }
+    if pairs.output_number(key) != output { return sums }
 
     from = gain_if(sounding_key == key, sounding_gain)
     to = gain_if(next_key == key, next_gain)
+    input = Size(pairs.unpack(u32(key)).0)
     merge.in_sounding += Int(sounding_key == key)
     merge.in_next += Int(next_key == key)
 
     if @next.get(merge.in_next + lookahead) is some(later) {
-      later_first = pairs.port_numbers(later.key).0 * @length + start
+      later_first = Size(pairs.unpack(later.key).0) * @length + start
       for lane in 0..=width by samples_per_line { @samples.prefetch(later_first + lane) }
     }
 

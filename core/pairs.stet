@@ -40,12 +40,12 @@ pub fn unpack(key: u32) -> (Input, Output) {
   (Input.wrap(key), Output(key >> input_bits))
 }
 
-// Returns a key's input and output as plain numbers. Unlike `unpack`, this also takes `key_limit`,
-// whose output is above all real ones.
-pub fn port_numbers(key: Size) -> (Size, Size) {
-  claim result.0 == input_of(key) and result.1 == output_of(key)
+// Returns a key's output as a plain number. Unlike `unpack`, this also takes `key_limit`, whose
+// output is above all real ones.
+pub fn output_number(key: Size) -> Size {
+  claim result == output_of(key)
 
-  (key & (input_limit - 1), key >> input_bits)
+  key >> input_bits
 }
 
 // Returns the lowest key above those of the first `output_count` outputs.

@@ -14,9 +14,9 @@ test "keys run by output and then by input" (a: (u16, u16), b: (u16, u16)) {
   expect (pack(Input(a.1), Output(a.0)) < pack(Input(b.1), Output(b.0))) == (a < b)
 }
 
-test port_numbers {
-  0xabcd_1234 => (0x1234, 0xabcd)
-  key_limit   => (0, 65_536)
+test output_number {
+  0xabcd_1234 => 0xabcd
+  key_limit   => 65_536
 }
 
 test end_of_outputs {
