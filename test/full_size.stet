@@ -1,11 +1,9 @@
-// Runs the built package at real sizes, where lookups use the processor's vector instructions.
+// Runs the table at real sizes. `stet test --scripts` runs this as a development build, and
+// vectorized.sh runs it again with the processor's vector instructions.
 
 import crosspoint { GainTable, Input, Output, input_limit, output_limit, slots_for }
 import random
-
-fn check(is_true: Bool, what: Str) {
-  if not is_true { panic("wrong: {what}") }
-}
+import ./checks { check }
 
 // These are whole numbers below 2,048, which a 16-bit float holds exactly.
 fn gain_for(input: Int, output: Int) -> F32 { F32(1 + (input * 7 + output) % 2047) }

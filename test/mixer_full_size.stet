@@ -1,11 +1,9 @@
-// Runs the built mixer at real sizes, where it uses the processor's vector instructions.
+// Runs the mixer at real sizes. `stet test --scripts` runs this as a development build, and
+// vectorized.sh runs it again with the processor's vector instructions.
 
 import crosspoint { GainTable, Input, MixReport, Mixer, Output, input_limit }
 import random
-
-fn check(is_true: Bool, what: Str) {
-  if not is_true { panic("wrong: {what}") }
-}
+import ./checks { check }
 
 fn play(
   edit mixer: Mixer,
