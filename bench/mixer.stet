@@ -1,41 +1,32 @@
 // Times a mixer's blocks. The sources are picked at random, and a table that fits is half full.
 
-import crosspoint { GainTable, Input, MixReport, Mixer, Output, SlotCount, slots_for }
+import crosspoint { GainTable, Input, MixReport, Output, SlotCount }
 import random
+import ./router { Router }
 
-data Router { port_count: Int, sources_each: Int, length: Int }
-
-// The seed picks the crosspoints.
-fn Router.patched(self, seed: Int, gain: F32) -> GainTable {
-  var rng = random.new(seed)
-  var matrix = GainTable(slots_for(@port_count * @sources_each), Random.bytes(16))
-  for output in 0..@port_count {
-    while matrix.live_count() < (output + 1) * @sources_each {
-      matrix.set(Input(rng.below(@port_count)), Output(output), gain)
-    }
-  }
-
-  matrix
+// Each table has a secret of its own, as in a real router.
+fn fitting(router: Router, seed: Int, gain: F32) -> GainTable {
+  router.patched(seed, gain, Random.bytes(16))
 }
 
 // Adds crosspoints at random, until there are this many too many.
-fn Router.crowded(self, seed: Int, waiting: Size, slot_count: SlotCount) -> GainTable {
-  var rng = random.new(seed + 100), matrix = @patched(seed, 0.5).resized(slot_count)
-  while matrix.live_count() < @port_count * @sources_each + waiting {
-    matrix.set(Input(rng.below(@port_count)), Output(rng.below(@port_count)), 0.5)
+fn crowded(router: Router, seed: Int, waiting: Size, slot_count: SlotCount) -> GainTable {
+  var rng = random.new(seed + 100), matrix = fitting(router, seed, 0.5).resized(slot_count)
+  while matrix.live_count() < router.live_count() + waiting {
+    matrix.set(Input(rng.below(router.port_count)), Output(rng.below(router.port_count)), 0.5)
   }
 
   matrix
 }
 
 // Mixes with each of the tables in turn, for two seconds.
-fn Router.time(self, name: Str, tables: [GainTable], expected: MixReport = :complete) {
-  var rng = random.new(1), mixer = Mixer(@port_count, @port_count, @port_count * @sources_each)
-  samples = List.filled_by(@port_count * @length, _ => F32(rng.normal()))
+fn time(router: Router, name: Str, tables: [GainTable], expected: MixReport = :complete) {
+  var mixer = router.mixer()
+  samples = router.noise(1)
   var outputs = List.filled(samples.size, F32(0)), times = List<Int>()
 
   // These crosspoints take all the places, so any others have to wait.
-  _ = mixer.mix(@patched(1, 0.5), samples, edit outputs)
+  _ = mixer.mix(fitting(router, 1, 0.5), samples, edit outputs)
 
   end = Clock.monotonic() + 2s
   while Clock.monotonic() < end {
@@ -55,26 +46,31 @@ fn Router.time(self, name: Str, tables: [GainTable], expected: MixReport = :comp
 fn time_router(port_count: Int, sources_each: Int, length: Int) {
   Console.print("{port_count.with_commas()} ports, {sources_each} on each output, {length} samples")
   router = Router { port_count, sources_each, length }
-  router.time("steady", [router.patched(1, 0.5)])
-  router.time("every gain changing", [router.patched(1, 0.5), router.patched(1, 0.25)])
-  router.time("every source replaced", [router.patched(1, 0.5), router.patched(2, 0.5)])
+  time(router, "steady", [fitting(router, 1, 0.5)])
+  time(router, "every gain changing", [fitting(router, 1, 0.5), fitting(router, 1, 0.25)])
+  time(router, "every source replaced", [fitting(router, 1, 0.5), fitting(router, 2, 0.5)])
 }
 
 fn time_waiting(waiting: Size, slot_count: SlotCount) {
   Console.print("4,096 ports, {waiting.with_commas()} waiting, {slot_count.with_commas()} slots")
   router = Router { port_count: 4096, sources_each: 8, length: 48 }
   report = MixReport.no_room(waiting)
-  matrix = router.crowded(1, waiting, slot_count)
-  router.time("no place free", [matrix], report)
-  router.time("one place freed", [router.repatched(matrix, 0), router.repatched(matrix, 1)], report)
-  router.time("every place freed", [router.crowded(2, waiting, slot_count), matrix], report)
+  matrix = crowded(router, 1, waiting, slot_count)
+  time(router, "no place free", [matrix], report)
+  time(
+    router,
+    "one place freed",
+    [repatched(router, matrix, 0), repatched(router, matrix, 1)],
+    report,
+  )
+  time(router, "every place freed", [crowded(router, 2, waiting, slot_count), matrix], report)
 }
 
 // Returns a table in which output 0 has this input in place of its first source. A low input is
 // first in line, so it gets the place that's freed.
-fn Router.repatched(self, original: GainTable, input: Input) -> GainTable {
+fn repatched(router: Router, original: GainTable, input: Input) -> GainTable {
   var matrix = copy original
-  matrix.clear(@patched(1, 0.5).live_crosspoints(0)[0].input, 0)
+  matrix.clear(fitting(router, 1, 0.5).live_crosspoints(0)[0].input, 0)
   matrix.set(input, 0, 0.5)
   matrix
 }

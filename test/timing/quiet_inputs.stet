@@ -1,29 +1,15 @@
 // Times the mixer on quiet inputs, and panics if they slow it. Some processors are ten times slower
-// on subnormal numbers, which a count of instructions wouldn't show. test/quiet_inputs.sh runs
-// this.
+// on subnormal numbers, which a count of instructions wouldn't show. test/quiet_inputs.sh builds
+// and runs this. It's in a subfolder so that it isn't also timed as a development build.
 
-import crosspoint { GainTable, Input, Mixer, Output, slots_for }
-import random
+import crosspoint { GainTable, Input, Mixer }
+import /bench/router { Router }
 
 // A block may take this many times as long as one of noise.
 const slack = 1.4
 
-// Each output has 8 sources, and input 0 is one of them.
-fn patched(port_count: Int, gain: F32) -> GainTable {
-  var rng = random.new(1), matrix = GainTable(slots_for(port_count * 8), [u8(7); 16])
-  if gain == 0.0 { return matrix }
-  for output in 0..port_count {
-    matrix.set(0, Output(output), gain)
-    while matrix.live_count() < (output + 1) * 8 {
-      matrix.set(Input(rng.below(port_count)), Output(output), gain)
-    }
-  }
-
-  matrix
-}
-
 // Every gain goes from the one in `from` to the one in `to`, in each block that's timed.
-type Router {
+type Fade {
   mixer: Mixer,
   from: GainTable,
   to: GainTable,
@@ -32,13 +18,15 @@ type Router {
   outputs: List<F32>,
 }
 
-fn Router.new(port_count: Int, length: Int, from: F32, to: F32) -> Router {
-  var rng = random.new(2)
-  noise = List.filled_by(port_count * length, _ => F32(rng.normal()))
-  Router {
-    mixer: Mixer(port_count, port_count, port_count * 8),
-    from: patched(port_count, from),
-    to: patched(port_count, to),
+// Each output has 8 sources, and input 0 is one of them.
+fn Fade.new(port_count: Int, length: Int, from: F32, to: F32) -> Fade {
+  router = Router { port_count, sources_each: 8, length }
+  secret = [u8(7); 16]
+  noise = router.noise(2)
+  Fade {
+    mixer: router.mixer(),
+    from: router.patched(1, from, secret, common: Input(0)),
+    to: router.patched(1, to, secret, common: Input(0)),
     noise,
     samples: noise,
     outputs: noise,
@@ -46,7 +34,7 @@ fn Router.new(port_count: Int, length: Int, from: F32, to: F32) -> Router {
 }
 
 // Times a block in which the first few inputs stay at a level, and the others carry noise.
-fn Router.time(edit self, quiet_count: Int, level: F32) -> F64 {
+fn Fade.time(edit self, quiet_count: Int, level: F32) -> F64 {
   @samples[..].copy_from(@noise)
   _ = @mixer.mix(@from, @samples, edit @outputs)
   @samples[..quiet_count * @noise.size / @mixer.input_count].fill(level)
@@ -57,7 +45,7 @@ fn Router.time(edit self, quiet_count: Int, level: F32) -> F64 {
 
 // The machine may be busy, so each quiet block is timed just after one of noise, and the median of
 // their ratios is judged. This leaves a quiet block's output in `outputs`.
-fn Router.check_time(edit self, quiet_count: Int, level: F32, what: Str) {
+fn Fade.check_time(edit self, quiet_count: Int, level: F32, what: Str) {
   var ratios = List<F64>()
   for _ in 0..51 {
     ordinary = @time(0, 0.0)
@@ -72,19 +60,19 @@ fn Router.check_time(edit self, quiet_count: Int, level: F32, what: Str) {
 }
 
 fn check_large_router() {
-  var router = Router(4096, 48, 0.5, 0.5)
-  router.check_time(1, 1e-40, "one input")
+  var fade = Fade(4096, 48, 0.5, 0.5)
+  fade.check_time(1, 1e-40, "one input")
 
   for gain in [F32(0.5), 0.001] {
-    router = Router(4096, 48, gain, gain)
+    fade = Fade(4096, 48, gain, gain)
     for level in [F32(1e-40), 2e-38, 1e-36] {
-      router.check_time(4096, level, "every input")
-      if router.outputs.any(sample => sample != 0.0) { panic("a silent input was heard") }
+      fade.check_time(4096, level, "every input")
+      if fade.outputs.any(sample => sample != 0.0) { panic("a silent input was heard") }
     }
   }
 
-  router = Router(4096, 48, F32(1).ldexp(-24), 0.0)
-  router.check_time(4096, F32(1).ldexp(-50), "the faintest fade")
+  fade = Fade(4096, 48, F32(1).ldexp(-24), 0.0)
+  fade.check_time(4096, F32(1).ldexp(-50), "the faintest fade")
 }
 
 // An input dies away to nothing, at steady gains and in fades to and through zero. There's a length
@@ -93,9 +81,9 @@ fn check_every_level() {
   least = F32(1).ldexp(-24)
   for length in [3, 4, 16, 32, 48, 64] {
     for (from, to) in [(F32(1), F32(1)), (least, F32(0)), (-least, least)] {
-      var router = Router(64, length, from, to)
+      var fade = Fade(64, length, from, to)
       for exponent in reverse -150..=0 {
-        router.check_time(64, F32(1.1).ldexp(exponent), "{length} samples from {from} to {to}")
+        fade.check_time(64, F32(1.1).ldexp(exponent), "{length} samples from {from} to {to}")
       }
     }
   }
