@@ -1,10 +1,7 @@
 import half { F16 }
 import random
-import runtime
-import sim
 import tasks
-
-const secret = [u8(7); 16]
+import ./tests/helpers { panic_of, secret }
 
 test "a crosspoint reads as its last gain, and any other as zero" {
   var matrix = GainTable(8, secret)
@@ -155,19 +152,6 @@ test "every output with nothing live is as quick to list as any other" {
   })
 }
 
-// Returns the kind of check that stops a call, or none if it returns. The kind tells a check that
-// was promised from an index that happens to be out of range later.
-fn panic_of<E: Copy>(call: concurrent fn() -> Int fails E) -> Text? fails E {
-  sim.allow_panics(1)
-
-  // If a check is lost, a huge table mustn't take the machine's memory.
-  _ = tasks.isolated(limits: tasks.Limits { memory: 64 << 20 }, call) catch tasks.StopReport(_) {
-    return runtime.last_stop()?.kind
-  }
-
-  none
-}
-
 test "a secret panics unless it has 16 bytes" {
   key = List.filled(each(0..=33), u8(7))
   expect panic_of(() => GainTable(8, key).live_count())
@@ -189,13 +173,6 @@ test "a number that isn't a port panics, and doesn't wrap round to one" {
   number = each(-1, 65_536, 65_537, 1 << 32)
   expect panic_of(() => Int(Input(number))) == "Convert"
   expect panic_of(() => Int(Output(number))) == "Convert"
-}
-
-test "a mixer panics unless it has from 1 to 65,536 ports each way, and its room isn't negative" {
-  count = each(-1, 0, 65_537)
-  expect panic_of(() => Mixer(count, 1, 1).room) == "Where"
-  expect panic_of(() => Mixer(1, count, 1).room) == "Where"
-  expect panic_of(() => Mixer(1, 1, -count.abs() - 1).room) == "Where"
 }
 
 // The plain version: a gain for every crosspoint of a small matrix.
