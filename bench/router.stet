@@ -1,4 +1,4 @@
-// The router that bench/mixer.stet and test/timing/quiet_inputs.stet time.
+// The router that bench/mixer.stet and tests/quiet_inputs.stet time.
 
 import crosspoint { GainTable, Input, Mixer, Output, slots_for }
 import random

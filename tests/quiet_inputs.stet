@@ -1,6 +1,6 @@
 // Times the mixer on quiet inputs, and panics if they slow it. Some processors are ten times slower
 // on subnormal numbers, which a count of instructions wouldn't show. test/quiet_inputs.sh builds
-// and runs this. It's in a subfolder so that it isn't also timed as a development build.
+// and runs this. In test/ itself, it would also be timed as a development build.
 
 import crosspoint { GainTable, Input, Mixer }
 import /bench/router { Router }
