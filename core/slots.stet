@@ -143,6 +143,11 @@ pub simd fn Slots.entries_where(self, is_wanted: pure fn(u32) -> Bool) -> List<E
   var entries = List<Entry>()
   for start in 0..@count by batch {
     invariant Slots.entry_at.calls.size <= batch * entries.size
+    invariant every earlier in 0..min(start, @count) {
+      if @is_taken(earlier) and is_wanted(@keys[earlier]) {
+        any entry in entries { entry.key == @keys[earlier] }
+      }
+    }
 
     end = min(start + batch, @count)
 
