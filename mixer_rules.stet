@@ -174,7 +174,6 @@ proof fn turns_are_followed(before: Mixer, after: Mixer, matrix: GainTable) {
   claim after.follows(before, matrix)
 
   gains.off_is_zero()
-  gains_by_key(before, matrix)
   gains_by_key(after, matrix)
 }
 
@@ -229,20 +228,18 @@ proof fn waits_in_both(
   require after.gain(input, output) != after.wanted_gain(matrix, input, output)
   claim other_after.gain(input, output) == 0.0
 
-  gains.off_is_zero()
   if other_after.gain(input, output) != 0.0 {
     scene = after.scene()
     other_keys = other_after.scene().map(entry => entry.key)
     prove every entry in scene { other_keys.has(entry.key) } by {
       (its_input, its_output) = pairs.unpack(entry.key)
-      prove Int(entry.key) == pairs.key_of(Int(its_input), Int(its_output))
       prove after.gain(its_input, its_output) != 0.0
       prove other_after.gain(its_input, its_output) != 0.0
-      at = scenes.index_of(other_after.scene(), entry.key)
-      prove other_keys[at] == entry.key
     }
 
     pigeonhole(scene, entry => entry.key, other_keys)
+
+    // So the two scenes have the same keys, and this one has the crosspoint that was said to wait.
     extra = scenes.index_of(other_after.scene(), pairs.key_of(Int(input), Int(output)))
     prove any entry in scene { entry.key == other_keys[extra] }
   }

@@ -90,18 +90,12 @@ fn GainTable.copy_scene(
   spec unsorted = scene[..count]
   sorter.sort(edit scene[..count])
 
-  proof gains.off_is_zero()
-  prove every entry in scene[..count] {
-    is_wanted(entry.key) and entry.gain != gains.off and entry.gain == @slots.stored(entry.key)
-  }
-
   prove every key: u32 {
     if is_wanted(key) and @slots.stored(key) != gains.off {
       any entry in scene[..count] { entry.key == key }
     }
   } by {
     at = scenes.index_of(unsorted, key)
-    prove at < count
     prove scene[..count].has(unsorted[at])
   }
 

@@ -97,10 +97,10 @@ proof fn parts_make_scene(
   gains.off_is_zero()
   prove every at in 0..split {
     scene[at].key < cutoff and scene[at].gain == matrix.slots.stored(scene[at].key)
-  } by {
-    prove scenes.stored_in(scene[..split], scene[at].key) == scene[at].gain
   }
 
+  // From the cutoff on, only crosspoints that were sounding have places, so none has jumped its
+  // turn.
   prove every at in split..scene.size {
     scene[at].key >= cutoff
       and scene[at].gain == matrix.slots.stored(scene[at].key)

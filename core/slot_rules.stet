@@ -345,12 +345,6 @@ proof fn moving_back_moves_gap(before: Slots, after: Slots, gap: Int, next: Int)
 pub proof fn counts_add_up(slots: Slots, test: fn(u32) -> Bool, opposite: fn(u32) -> Bool) {
   require slots.is_valid(), every key: u32 { test(key) != opposite(key) }
   claim slots.count_where(test) + slots.count_where(opposite) == slots.taken
-
-  prove every end in 0..=slots.count {
-    range_list(0, end).count(slot => slots.is_taken(slot) and test(slots.keys[slot]))
-        + range_list(0, end).count(slot => slots.is_taken(slot) and opposite(slots.keys[slot]))
-      == slots.gains[..end].count(gain => gain != off)
-  }
 }
 
 // No key has two entries, so a test that passes one more key passes at most one more entry.

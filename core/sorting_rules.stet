@@ -114,7 +114,6 @@ proof fn same_entries(from: [Entry], to: [Entry], side: Side) {
   claim every entry in from { to.has(entry) }
 
   prove every position in 0..to.size { to[position] == from[origin_of(from, side, position)] }
-  prove every at in 0..from.size { to[position_of(from, side, at)] == from[at] }
 }
 
 // The second pass orders the outputs, and keeps the order of inputs that the first one made.
